@@ -1,0 +1,134 @@
+// The syntax of a room file. Each line is a statement, such as `tray R1 R2 length=0.6m`: a keyword,
+// some words and some settings. The reader module gives them their meaning.
+import unicode
+import ./measures { Count, Grams, Millimeters, Units, Watts }
+
+pub type Keyword = feed | rack | strip | junction | tray | device | link | pair | stock | cabling
+
+// Something that's wrong in a room file. It has no line if it's about the whole file.
+pub data Mistake { line: Int?, message: Text }
+
+// Reading a setting removes it, so those that are left at the end are unknown.
+pub type Statement {
+  pub readonly line: Int,
+  pub readonly keyword: Keyword,
+  pub readonly words: List<Text> = [],
+  settings: Map<Text, Text> = Map(),
+}
+
+pub fn parse(text: Str) -> List<Statement> {
+  var statements = List<Statement>()
+  for index, line in text.trim_prefix("\u{feff}").lines() {
+    (code, _comment) = line.cut('#')
+    words = unicode.words(code).map(word => Text(word))
+    if not words.is_empty() { statements.push(parse_statement(index + 1, words)) }
+  }
+
+  statements
+}
+
+fn parse_statement(line: Int, words: [Text]) -> Statement {
+  if words.any(word => word.char_list().any(char => char.is_unsafe_to_print())) {
+    fail Mistake { line, message: "there's a control character in this line" }
+  }
+
+  keyword = Keyword.from_name(words[0]) else {
+    known = Keyword.all.map(each => each.name).join(", ")
+    fail Mistake { line, message: "a line can't begin with '{words[0]}', only with: {known}" }
+  }
+
+  var statement = Statement { line, keyword }
+  for word in words[1..] {
+    if word.cut('=') is (key, some(value)) {
+      if statement.has(key) { fail statement.mistake("{key}= is given twice") }
+      statement.settings[key] = value
+    } else {
+      statement.words.push(word)
+    }
+  }
+
+  statement
+}
+
+pub fn Statement.mistake(self, message: Str) -> Mistake { Mistake { line: @line, message } }
+
+pub fn Statement.name(self) -> Text {
+  [name] = @words else fail @mistake("{@keyword.name} takes one name")
+  name
+}
+
+pub fn Statement.two_names(self) -> (Text, Text) {
+  [first, second] = @words else fail @mistake("{@keyword.name} takes two names")
+  if first == second { fail @mistake("{@keyword.name} takes two different names") }
+  (first, second)
+}
+
+pub fn Statement.has(self, key: Str) -> Bool { @settings.has(key) }
+
+pub fn Statement.text(edit self, key: Str) -> Text {
+  value = @settings.swap_remove(key) else fail @mistake("{@keyword.name} needs {key}=")
+  if value.is_empty() { fail @mistake("{key}= needs a value") }
+  value
+}
+
+pub fn Statement.height(edit self, key: Str) -> Units {
+  text = @text(key)
+  positive(measures.parse_whole(text, "U")) else fail @bad_value(key, text, "a height such as 2U")
+}
+
+pub fn Statement.number(edit self, key: Str) -> Units {
+  text = @text(key)
+  positive(measures.parse_whole(text)) else fail @bad_value(key, text, "a whole number from 1")
+}
+
+pub fn Statement.watts(edit self, key: Str) -> Watts {
+  text = @text(key)
+  measures.parse_whole(text, "W") else fail @bad_value(key, text, "whole watts such as 650W")
+}
+
+pub fn Statement.percent(edit self, key: Str) -> Count {
+  text = @text(key)
+  measures.parse_whole(text, "%") else fail @bad_value(key, text, "a whole percentage such as 10%")
+}
+
+pub fn Statement.weight(edit self, key: Str) -> Grams {
+  text = @text(key)
+  measures.parse_weight(text) else fail @bad_value(key, text, "a weight such as 7.5kg")
+}
+
+pub fn Statement.length(edit self, key: Str) -> Millimeters {
+  text = @text(key)
+  measures.parse_length(text) else fail @bad_value(key, text, "a length such as 0.6m")
+}
+
+// Reads a list such as "2xrj45,1xsfp", and returns the connector of each socket in turn.
+pub fn Statement.sockets(edit self, key: Str) -> List<Text> {
+  text = @text(key)
+  var sockets = List<Text>()
+  for group in text.split(',') {
+    (count, connector) = parse_group(group)
+      else fail @bad_value(key, text, "counts and connectors such as 8xC13 or 4xrj45,2xsfp")
+    sockets.grow_by(count, connector)
+  }
+
+  sockets
+}
+
+fn parse_group(group: Str) -> (Units, Text)? {
+  (digits, some(connector)) = group.cut('x') else return none
+  if connector.is_empty() { return none }
+  (try positive(measures.parse_whole(digits)), connector)
+}
+
+fn positive(number: Count?) -> Units? { Units.of(try number) }
+
+fn Statement.bad_value(self, key: Str, text: Str, expected: Str) -> Mistake {
+  @mistake("{key}={text}: expected {expected}, up to {measures.max_number.with_commas()}")
+}
+
+// Refuses a setting that nothing has read, so that a misspelled limit isn't silently ignored.
+pub fn Statement.finish(self) {
+  if @settings.keys().first() is some(key) {
+    fail @mistake("{@keyword.name} has no setting {key}=")
+  }
+}
