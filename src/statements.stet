@@ -3,6 +3,7 @@
 import unicode
 import ./measures { Count, Grams, Millimeters, Units, Watts }
 
+// Statements are read in this order, so each kind may only use the names of earlier kinds.
 pub type Keyword = feed | rack | strip | junction | tray | device | link | pair | stock | cabling
 
 // Something that's wrong in a room file. It has no line if it's about the whole file.

@@ -1,0 +1,72 @@
+const start = """
+  feed A capacity=3000W
+  feed B capacity=2000W
+  rack R1 height=10U rise=0.3m
+  device sw height=1U weight=5kg power=90W supplies=1 ports=2xrj45
+  """
+
+test "a room is read, whatever the order of its lines" {
+  room = read_room("""
+    link db sw type=rj45 count=2
+    pair sw db
+    tray R1 door length=2.5m
+    strip P rack=R1 feed=B capacity=900W outlets=1xC19 from=3
+    device db height=2U weight=20.5kg power=400W supplies=2 plug=C19 rack=R1 at=9
+    junction door
+    stock rj45 2m 0.5m
+    cabling slack=15%
+    {start}
+    """)
+  expect room.capacity(:a) == 3000 and room.capacity(:b) == 2000
+  expect room.racks == [Rack { name: "R1", height: 10, rise: 300, max_weight: none }]
+  expect room.strips
+    == [Strip { name: "P", rack: 0, feed: :b, capacity: 900, outlets: ["C19"], from: 3, to: 10 }]
+  expect room.trays == [Tray { from: :rack(0), to: :junction(0), length: 2500 }]
+  expect room.devices[0] == Device {
+    name: "db",
+    height: 2,
+    weight: 20_500,
+    power: 400,
+    supplies: 2,
+    plug: "C19",
+    ports: [],
+    pin: Pin { rack: 0, bottom: 9 },
+  }
+
+  expect room.links == List.filled(2, Link { from: 0, to: 1, connector: "rj45" })
+  expect room.pairs == [Pair { first: 1, second: 0 }]
+  expect room.stock_of("rj45") == [2000, 500] and room.stock_of("sfp").is_empty()
+  expect room.cabling == rooms.Cabling { slack_percent: 15, lead: 500 }
+}
+
+const panel = "device p height=2U weight=1kg"
+
+const mistakes: List<(Text, Text)> = [
+  ("feed C capacity=1W", "a feed is A or B, not C"),
+  ("feed A capacity=1W", "there's already a feed named A"),
+  ("rack R1 height=1U rise=0m", "there's already a rack named R1"),
+  ("rack R2 height=1U", "rack needs rise="),
+  ("rack R2 height=1U rise=0m max-wieght=1kg", "rack has no setting max-wieght="),
+  ("rack R2 height=0U", "height=0U: expected a height such as 2U, up to 1,000,000"),
+  ("strip P rack=R1 to=11", "from= and to= have to run upward within units 1 to 10"),
+  ("tray R1 R2 length=1m", "there's no rack or junction named R2"),
+  ("{panel} power=5W", "device needs supplies="),
+  ("{panel} power=0W at=1", "at= needs rack= too"),
+  ("{panel} power=0W rack=R1 at=10", "it would stick out of the top of R1"),
+  ("link sw db type=rj45", "there's no device named db"),
+  ("pair sw sw", "pair takes two different names"),
+  ("stock rj45 3ft", "3ft: expected a length such as 1.5m"),
+]
+
+test "a mistake is reported with its line" {
+  for (line, message) in mistakes {
+    expect read_room("{start}\n{line}") fails mistake and mistake == Mistake { line: 5, message }
+  }
+}
+
+test "both feeds have to be declared" {
+  expect read_room("feed A capacity=1W") fails Mistake {
+    line: none,
+    message: "add a line such as: feed B capacity=7400W",
+  }
+}

@@ -1,0 +1,88 @@
+// A server room and its equipment, as the team describes them.
+import ./measures { Count, Grams, Millimeters, Units, Watts }
+
+// Each id is an index into the Room's list of that thing.
+pub type RackId = Size
+pub type StripId = Size
+pub type TrayId = Size
+pub type DeviceId = Size
+
+pub table Feed | label: Str {
+  a            | "A"
+  b            | "B"
+}
+
+pub data Rack {
+  name: Text,
+  height: Units,
+  rise: Millimeters,  // from the top unit to the tray
+  max_weight: Grams?,
+}
+
+// A vertical power strip, which runs from unit `from` to unit `to` of its rack.
+pub data Strip {
+  name: Text,
+  rack: RackId,
+  feed: Feed,
+  capacity: Watts,
+  outlets: List<Text>,  // the connector of each, from the bottom up
+  from: Units,
+  to: Units,
+}
+
+// A place where trays end.
+pub type Point = rack(RackId) | junction(Size)
+
+pub data Tray { from: Point, to: Point, length: Millimeters }
+
+pub type Supplies = Int where 0 <= it <= 2
+
+pub data Device {
+  name: Text,
+  height: Units,
+  weight: Grams,
+  power: Watts,  // the whole device's draw, which one supply takes if the other loses its feed
+  supplies: Supplies,
+  plug: Text,
+  ports: List<Text>,  // the connector of each
+  pin: Pin?,
+}
+
+// The rack that the team has chosen for a device, and perhaps its lowest unit.
+pub data Pin { rack: RackId, bottom: Units? }
+
+// One network cable.
+pub data Link { from: DeviceId, to: DeviceId, connector: Text }
+
+// Two devices that stand in for each other.
+pub data Pair { first: DeviceId, second: DeviceId }
+
+pub data Cabling {
+  slack_percent: Count = 10,
+  lead: Millimeters = 500,  // from a socket on a device to the side of its rack
+}
+
+pub data Room {
+  capacity_a: Watts = 0,
+  capacity_b: Watts = 0,
+  racks: List<Rack> = [],
+  strips: List<Strip> = [],
+  junctions: List<Text> = [],
+  trays: List<Tray> = [],
+  devices: List<Device> = [],
+  links: List<Link> = [],
+  pairs: List<Pair> = [],
+  stock: Map<Text, List<Millimeters>> = Map(),  // the lengths on sale, by connector
+  cabling: Cabling = Cabling {},
+}
+
+pub fn Room.capacity(self, feed: Feed) -> Watts {
+  match feed {
+    :a => @capacity_a
+    :b => @capacity_b
+  }
+}
+
+pub fn Room.stock_of(self, connector: Str) -> [Millimeters] {
+  if @stock.get(connector) is some(lengths) { lengths } else { [] }
+}
