@@ -86,3 +86,14 @@ pub fn Room.capacity(self, feed: Feed) -> Watts {
 pub fn Room.stock_of(self, connector: Str) -> [Millimeters] {
   if @stock.get(connector) is some(lengths) { lengths } else { [] }
 }
+
+// Where a device is mounted. It fills the units from `bottom` to `top`, including both.
+pub data Spot { rack: RackId, bottom: Int, top: Int }
+
+// The unit that an outlet is level with. Outlets are spread evenly along their strip.
+pub fn Strip.unit_of(self, outlet: Size) -> Int {
+  require outlet < @outlets.size
+  claim if @from <= @to { @from <= result <= @to }
+
+  @from + (2 * outlet + 1) * (@to - @from + 1) / (2 * @outlets.size)
+}
