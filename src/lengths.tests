@@ -1,15 +1,11 @@
-import ./reader
+import ./samples { room_with }
 
-const room = reader.read_room("""
-  feed A capacity=1W
-  feed B capacity=1W
+const room = room_with("""
   rack tall height=42U rise=0.2m
   rack short height=22U rise=1.1m
   strip P rack=tall feed=A capacity=1W outlets=4xC13 from=11 to=22
   cabling slack=10% lead=0.4m
-  """) catch _ {
-  panic("the room is well formed")
-}
+  """)
 
 test "a cable within a rack spans both devices" {
   low = Spot { rack: 0, bottom: 1, top: 4 }

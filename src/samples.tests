@@ -1,0 +1,10 @@
+// Helpers that the other tests share.
+import ./reader
+import ./rooms { Room }
+
+// A room with these lines, and two feeds of 10 kW.
+pub fn room_with(lines: Str) -> Room {
+  reader.read_room("{lines}\nfeed A capacity=10000W\nfeed B capacity=10000W") catch mistake {
+    panic("a sample is malformed: {mistake.message}")
+  }
+}
