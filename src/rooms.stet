@@ -97,3 +97,10 @@ pub fn Strip.unit_of(self, outlet: Size) -> Int {
 
   @from + (2 * outlet + 1) * (@to - @from + 1) / (2 * @outlets.size)
 }
+
+pub fn Room.device_ids(self) -> List<DeviceId> { List.filled_by(@devices.size, id => DeviceId(id)) }
+
+// Where a tray leads from `start`, or none if it doesn't end there.
+pub fn Tray.far_end(self, start: Point) -> Point? {
+  if start == @from { @to } else if start == @to { @from } else { none }
+}

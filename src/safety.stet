@@ -1,0 +1,163 @@
+// The check that every plan passes before it's printed. It works everything out again from the room
+// and the finished plan, and deliberately calls none of the code that makes plans.
+import ./measures { Millimeters }
+import ./plans { Cable, Cord, Placement, Plan }
+import ./rooms { Device, DeviceId, Feed, Link, Point, Room, Spot }
+
+pub fn is_safe(room: Room, plan: Plan) -> Bool {
+  plan.placements.size == room.devices.size
+    and plan.cables.size == room.links.size
+    and devices_fit(room, plan)
+    and outlets_are_sound(room, plan)
+    and power_suffices(room, plan)
+    and pairs_are_apart(room, plan)
+    and ports_are_sound(room, plan)
+    and everything_reaches(room, plan)
+}
+
+fn devices_fit(room: Room, plan: Plan) -> Bool {
+  every id, device in room.devices { is_mounted(room, device, plan.placements[id].spot) }
+    and every id, one in plan.placements {
+      every other in 0..id { not overlap(one.spot, plan.placements[other].spot) }
+    }
+    and every id, rack in room.racks {
+      not (rack.max_weight is some(limit) and plan.weight_in(room, id) > limit)
+    }
+}
+
+fn is_mounted(room: Room, device: Device, spot: Spot) -> Bool {
+  rack = room.racks.get(spot.rack) else return false
+  if device.pin is some(pin) {
+    if spot.rack != pin.rack or (pin.bottom is some(bottom) and spot.bottom != bottom) {
+      return false
+    }
+  }
+
+  1 <= spot.bottom <= spot.top <= rack.height and spot.top - spot.bottom + 1 == device.height
+}
+
+fn overlap(one: Spot, other: Spot) -> Bool {
+  one.rack == other.rack and one.bottom <= other.top and other.bottom <= one.top
+}
+
+fn outlets_are_sound(room: Room, plan: Plan) -> Bool {
+  every id, device in room.devices { is_plugged_in(room, device, plan.placements[id]) }
+    and every id, one in plan.placements {
+      every other in 0..id {
+        not share_outlet(one.cord_a, plan.placements[other].cord_a)
+          and not share_outlet(one.cord_b, plan.placements[other].cord_b)
+      }
+    }
+}
+
+fn is_plugged_in(room: Room, device: Device, placement: Placement) -> Bool {
+  spot = placement.spot
+  match (placement.cord_a, placement.cord_b) {
+    (none, none) => device.supplies == 0
+    (some(a), none) => device.supplies == 1 and plug_fits(room, device, spot, a, :a)
+    (none, some(b)) => device.supplies == 1 and plug_fits(room, device, spot, b, :b)
+    (some(a), some(b)) => device.supplies == 2
+      and plug_fits(room, device, spot, a, :a)
+      and plug_fits(room, device, spot, b, :b)
+  }
+}
+
+fn plug_fits(room: Room, device: Device, spot: Spot, cord: Cord, feed: Feed) -> Bool {
+  strip = room.strips.get(cord.strip) else return false
+  connector = strip.outlets.get(cord.outlet) else return false
+  strip.rack == spot.rack and strip.feed == feed and connector == device.plug
+}
+
+fn share_outlet(one: Cord?, other: Cord?) -> Bool {
+  one is some(a) and other is some(b) and a.strip == b.strip and a.outlet == b.outlet
+}
+
+fn power_suffices(room: Room, plan: Plan) -> Bool {
+  plan.peak_on_feed(room, :a) <= room.capacity_a
+    and plan.peak_on_feed(room, :b) <= room.capacity_b
+    and every id, strip in room.strips { plan.peak_on_strip(room, id) <= strip.capacity }
+}
+
+fn pairs_are_apart(room: Room, plan: Plan) -> Bool {
+  room.pairs.all(pair => are_apart(plan.placements[pair.first], plan.placements[pair.second]))
+}
+
+fn are_apart(one: Placement, other: Placement) -> Bool {
+  one.spot.rack != other.spot.rack
+    and (one.only_feed() is none or one.only_feed() != other.only_feed())
+}
+
+fn ports_are_sound(room: Room, plan: Plan) -> Bool {
+  var taken = Set<(DeviceId, Size)>()
+  for id, link in room.links {
+    from = (link.from, plan.cables[id].from_port)
+    to = (link.to, plan.cables[id].to_port)
+    if not has_port(room, from, link.connector) or not has_port(room, to, link.connector) {
+      return false
+    }
+
+    if from == to or taken.has(from) or taken.has(to) { return false }
+    taken.add(from)
+    taken.add(to)
+  }
+
+  true
+}
+
+fn has_port(room: Room, end: (DeviceId, Size), connector: Str) -> Bool {
+  room.devices[end.0].ports.get(end.1) is some(found) and found == connector
+}
+
+fn everything_reaches(room: Room, plan: Plan) -> Bool {
+  every id, link in room.links { cable_reaches(room, plan, link, plan.cables[id]) }
+    and every id, placement in plan.placements {
+      cord_reaches(room, room.devices[id], placement.spot, placement.cord_a)
+        and cord_reaches(room, room.devices[id], placement.spot, placement.cord_b)
+    }
+}
+
+// Paths are measured in micrometers here, so nothing is rounded.
+const unit = 44_450
+const millimeter = 1000
+
+fn cord_reaches(room: Room, device: Device, spot: Spot, plugged: Cord?) -> Bool {
+  cord = plugged else return true
+  level = room.strips[cord.strip].unit_of(cord.outlet)
+  path = room.cabling.lead * millimeter + farthest(spot, Spot { ..spot, bottom: level, top: level })
+  room.stock_of(device.plug).has(cord.length) and covers(room, cord.length, path)
+}
+
+fn cable_reaches(room: Room, plan: Plan, link: Link, cable: Cable) -> Bool {
+  from = plan.placements[link.from].spot
+  to = plan.placements[link.to].spot
+  var point = Point.rack(from.rack), path = 2 * room.cabling.lead * millimeter
+  for id in cable.route {
+    tray = room.trays.get(id) else return false
+    point = tray.far_end(point) else return false
+    path += tray.length * millimeter
+  }
+
+  path += if cable.route.is_empty() {
+    farthest(from, to)
+  } else {
+    to_tray(room, from) + to_tray(room, to)
+  }
+
+  point == :rack(to.rack)
+    and room.stock_of(link.connector).has(cable.length)
+    and covers(room, cable.length, path)
+}
+
+// The greatest vertical distance between a point of one spot and a point of the other.
+fn farthest(one: Spot, other: Spot) -> Int {
+  (max(one.top - other.bottom, other.top - one.bottom) + 1) * unit
+}
+
+fn to_tray(room: Room, spot: Spot) -> Int {
+  rack = room.racks[spot.rack]
+  rack.height * unit + rack.rise * millimeter - (spot.bottom - 1) * unit
+}
+
+fn covers(room: Room, length: Millimeters, path: Int) -> Bool {
+  i128(length) * millimeter * 100 >= i128(path) * (100 + room.cabling.slack_percent)
+}
