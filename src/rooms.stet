@@ -98,7 +98,11 @@ pub fn Strip.unit_of(self, outlet: Size) -> Int {
   @from + (2 * outlet + 1) * (@to - @from + 1) / (2 * @outlets.size)
 }
 
-pub fn Room.device_ids(self) -> List<DeviceId> { List.filled_by(@devices.size, id => DeviceId(id)) }
+pub fn Room.device_ids(self) -> List<DeviceId> {
+  claim result.size == @devices.size and every at, id in result { id == at }
+
+  List.filled_by(@devices.size, id => DeviceId(id))
+}
 
 // Where a tray leads from `start`, or none if it doesn't end there.
 pub fn Tray.far_end(self, start: Point) -> Point? {

@@ -2,7 +2,7 @@
 // and the finished plan, and deliberately calls none of the code that makes plans.
 import ./measures { Millimeters }
 import ./plans { Cable, Cord, Placement, Plan }
-import ./rooms { Device, DeviceId, Feed, Link, Point, Room, Spot }
+import ./rooms { Device, DeviceId, Feed, Link, Point, RackId, Room, Spot, TrayId }
 
 pub fn is_safe(room: Room, plan: Plan) -> Bool {
   plan.placements.size == room.devices.size
@@ -88,8 +88,24 @@ fn are_apart(one: Placement, other: Placement) -> Bool {
 }
 
 fn ports_are_sound(room: Room, plan: Plan) -> Bool {
+  require plan.cables.size == room.links.size
+  claim if result {
+    every id in 0..room.links.size {
+      every other in 0..id { not share_port(room, plan, id, other) }
+    }
+  }
+
   var taken = Set<(DeviceId, Size)>()
   for id, link in room.links {
+    invariant every done in 0..id {
+      taken.has((room.links[done].from, plan.cables[done].from_port))
+        and taken.has((room.links[done].to, plan.cables[done].to_port))
+    }
+
+    invariant every done in 0..id {
+      every other in 0..done { not share_port(room, plan, done, other) }
+    }
+
     from = (link.from, plan.cables[id].from_port)
     to = (link.to, plan.cables[id].to_port)
     if not has_port(room, from, link.connector) or not has_port(room, to, link.connector) {
@@ -106,6 +122,16 @@ fn ports_are_sound(room: Room, plan: Plan) -> Bool {
 
 fn has_port(room: Room, end: (DeviceId, Size), connector: Str) -> Bool {
   room.devices[end.0].ports.get(end.1) is some(found) and found == connector
+}
+
+spec fn share_port(room: Room, plan: Plan, one: Int, other: Int) -> Bool {
+  is_on_port(room, plan, other, room.links[one].from, plan.cables[one].from_port)
+    or is_on_port(room, plan, other, room.links[one].to, plan.cables[one].to_port)
+}
+
+pub spec fn is_on_port(room: Room, plan: Plan, cable: Int, device: Int, port: Int) -> Bool {
+  (room.links[cable].from == device and plan.cables[cable].from_port == port)
+    or (room.links[cable].to == device and plan.cables[cable].to_port == port)
 }
 
 fn everything_reaches(room: Room, plan: Plan) -> Bool {
@@ -130,22 +156,27 @@ fn cord_reaches(room: Room, device: Device, spot: Spot, plugged: Cord?) -> Bool 
 fn cable_reaches(room: Room, plan: Plan, link: Link, cable: Cable) -> Bool {
   from = plan.placements[link.from].spot
   to = plan.placements[link.to].spot
-  var point = Point.rack(from.rack), path = 2 * room.cabling.lead * millimeter
-  for id in cable.route {
-    tray = room.trays.get(id) else return false
-    point = tray.far_end(point) else return false
-    path += tray.length * millimeter
-  }
-
-  path += if cable.route.is_empty() {
+  if not leads_between(room, cable.route, from.rack, to.rack) { return false }
+  level = 2 * room.cabling.lead + cable.route.sum(id => room.trays[id].length)
+  vertical = if from.rack == to.rack {
     farthest(from, to)
   } else {
     to_tray(room, from) + to_tray(room, to)
   }
 
-  point == :rack(to.rack)
-    and room.stock_of(link.connector).has(cable.length)
-    and covers(room, cable.length, path)
+  room.stock_of(link.connector).has(cable.length)
+    and covers(room, cable.length, level * millimeter + vertical)
+}
+
+fn leads_between(room: Room, route: [TrayId], from: RackId, to: RackId) -> Bool {
+  if from == to { return route.is_empty() }
+  var point = Point.rack(from)
+  for id in route {
+    tray = room.trays.get(id) else return false
+    point = tray.far_end(point) else return false
+  }
+
+  point == :rack(to)
 }
 
 // The greatest vertical distance between a point of one spot and a point of the other.

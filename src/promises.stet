@@ -1,0 +1,156 @@
+// What passing the safety check means for the people who use the room. Each promise is worded as a
+// harm that can't happen, and not as the check words it, so that a slip in the check breaks a
+// proof.
+import ./measures { Watts }
+import ./plans { Placement, Plan }
+import ./rooms { DeviceId, Feed, RackId, Room, Spot, StripId }
+import ./safety { is_on_port, is_safe }
+
+spec fn fills(room: Room, plan: Plan, id: Int, rack: Int, unit: Int) -> Bool {
+  spot = plan.placements[id].spot
+  spot.rack == rack and spot.bottom <= unit < spot.bottom + room.devices[id].height
+}
+
+pub proof fn a_unit_holds_one_device(
+  room: Room,
+  plan: Plan,
+  one: DeviceId,
+  other: DeviceId,
+  rack: RackId,
+  unit: Int,
+) {
+  require is_safe(room, plan), one < room.devices.size, other < room.devices.size
+  require fills(room, plan, one, rack, unit), fills(room, plan, other, rack, unit)
+  claim one == other
+  claim rack < room.racks.size and 1 <= unit <= room.racks[rack].height
+}
+
+pub proof fn an_outlet_holds_one_cord(
+  room: Room,
+  plan: Plan,
+  one: (DeviceId, Feed),
+  other: (DeviceId, Feed),
+) {
+  require is_safe(room, plan), one.0 < room.devices.size, other.0 < room.devices.size, one != other
+  claim if plan.placements[one.0].cord(one.1) is some(first)
+      and plan.placements[other.0].cord(other.1) is some(second) {
+    (first.strip, first.outlet) != (second.strip, second.outlet)
+  }
+}
+
+pub proof fn a_port_holds_one_cable(
+  room: Room,
+  plan: Plan,
+  one: Size,
+  other: Size,
+  device: DeviceId,
+  port: Size,
+) {
+  require is_safe(room, plan), one < room.links.size, other < room.links.size
+  require is_on_port(room, plan, one, device, port), is_on_port(room, plan, other, device, port)
+  claim one == other
+}
+
+// Whether one of the device's cords goes to a strip that's really wired to this feed.
+spec fn is_wired_to(room: Room, placement: Placement, feed: Feed) -> Bool {
+  (placement.cord_a is some(a) and room.strips.get(a.strip)?.feed == feed)
+    or (placement.cord_b is some(b) and room.strips.get(b.strip)?.feed == feed)
+}
+
+pub proof fn two_supplies_outlive_either_feed(room: Room, plan: Plan, id: DeviceId, live: Feed) {
+  require is_safe(room, plan), id < room.devices.size, room.devices[id].supplies == 2
+  claim is_wired_to(room, plan.placements[id], live)
+}
+
+// `draws` says what each device really takes from the feed. That's anything up to its whole
+// rating, so it covers the other feed's failure, and any way of sharing the load with it.
+spec fn could_be_drawn(room: Room, draws: [Watts]) -> Bool {
+  draws.size == room.devices.size and every id, draw in draws { draw <= room.devices[id].power }
+}
+
+pub proof fn no_feed_trips(room: Room, plan: Plan, live: Feed, draws: [Watts]) {
+  require is_safe(room, plan), could_be_drawn(room, draws)
+  claim room.device_ids()
+      .sum(id => if is_wired_to(room, plan.placements[id], live) { draws[id] } else { 0 })
+    <= room.capacity(live)
+}
+
+pub proof fn no_strip_trips(room: Room, plan: Plan, strip: StripId, draws: [Watts]) {
+  require is_safe(room, plan), could_be_drawn(room, draws), strip < room.strips.size
+  claim room.device_ids()
+      .sum(id => if is_on_strip(plan.placements[id], strip) { draws[id] } else { 0 })
+    <= room.strips[strip].capacity
+}
+
+spec fn is_on_strip(placement: Placement, strip: Int) -> Bool {
+  (placement.cord_a is some(a) and a.strip == strip)
+    or (placement.cord_b is some(b) and b.strip == strip)
+}
+
+pub proof fn half_of_a_pair_survives(room: Room, plan: Plan, at: Size, lost: RackId, live: Feed) {
+  require is_safe(room, plan), at < room.pairs.size
+
+  spec pair = room.pairs[at]
+
+  require pair.first < room.devices.size, pair.second < room.devices.size
+
+  claim plan.placements[pair.first].spot.rack != lost
+    or plan.placements[pair.second].spot.rack != lost
+  claim if room.devices[pair.first].supplies > 0 and room.devices[pair.second].supplies > 0 {
+    is_wired_to(room, plan.placements[pair.first], live)
+      or is_wired_to(room, plan.placements[pair.second], live)
+  }
+}
+
+// Heights are in micrometers above the bottom of the rack.
+spec fn is_within(spot: Spot, height: Int) -> Bool {
+  (spot.bottom - 1) * 44_450 <= height <= spot.top * 44_450
+}
+
+spec fn is_long_enough(room: Room, millimeters: Int, path: Int) -> Bool {
+  (millimeters * 1000 - path) * 100 >= path * room.cabling.slack_percent
+}
+
+spec fn tray_height(room: Room, rack: Int) -> Int {
+  room.racks[rack].height * 44_450 + room.racks[rack].rise * 1000
+}
+
+// The ports may be at any heights, `start` and `end`, on their devices.
+pub proof fn no_cable_falls_short(room: Room, plan: Plan, id: Size, start: Int, end: Int) {
+  require is_safe(room, plan), id < room.links.size
+  require room.links[id].from < room.devices.size, room.links[id].to < room.devices.size
+
+  spec from = plan.placements[room.links[id].from].spot
+  spec to = plan.placements[room.links[id].to].spot
+  spec cable = plan.cables[id]
+  spec leads = 2 * room.cabling.lead * 1000
+
+  require is_within(from, start), is_within(to, end)
+
+  claim if from.rack == to.rack {
+    is_long_enough(room, cable.length, leads + (start - end).abs())
+  }
+
+  claim if from.rack != to.rack {
+    climbs = tray_height(room, from.rack) - start + tray_height(room, to.rack) - end
+    trays = cable.route.sum(tray => room.trays[tray].length) * 1000
+    is_long_enough(room, cable.length, leads + climbs + trays)
+  }
+}
+
+pub proof fn no_cord_falls_short(
+  room: Room,
+  plan: Plan,
+  id: DeviceId,
+  feed: Feed,
+  inlet: Int,
+  outlet: Int,
+) {
+  require is_safe(room, plan), id < room.devices.size, is_within(plan.placements[id].spot, inlet)
+  claim if plan.placements[id].cord(feed) is some(cord) {
+    unit = room.strips[cord.strip].unit_of(cord.outlet)
+    if (unit - 1) * 44_450 <= outlet <= unit * 44_450 {
+      is_long_enough(room, cord.length, room.cabling.lead * 1000 + (inlet - outlet).abs())
+    }
+  }
+}
