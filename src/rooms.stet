@@ -51,6 +51,15 @@ pub data Device {
 // The rack that the team has chosen for a device, and perhaps its lowest unit.
 pub data Pin { rack: RackId, bottom: Units? }
 
+pub fn Device.spot_at(self, rack: RackId, bottom: Int) -> Spot {
+  Spot { rack, bottom, top: bottom + @height - 1 }
+}
+
+pub fn Device.fixed_spot(self) -> Spot? {
+  pin = try @pin
+  @spot_at(pin.rack, try pin.bottom)
+}
+
 // One network cable.
 pub data Link { from: DeviceId, to: DeviceId, connector: Text }
 
@@ -102,6 +111,12 @@ pub fn Room.device_ids(self) -> List<DeviceId> {
   claim result.size == @devices.size and every at, id in result { id == at }
 
   List.filled_by(@devices.size, id => DeviceId(id))
+}
+
+pub fn Room.rack_ids(self) -> List<RackId> { List.filled_by(@racks.size, id => RackId(id)) }
+
+pub fn Room.strips_in(self, rack: RackId) -> List<StripId> {
+  List.filled_by(@strips.size, id => StripId(id)).filter(id => @strips[id].rack == rack)
 }
 
 // Where a tray leads from `start`, or none if it doesn't end there.

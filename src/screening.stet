@@ -1,0 +1,148 @@
+// What can be ruled out without a search: racks that don't suit a device, and rooms that can't
+// work.
+import ./measures { weight_text }
+import ./rooms { Device, Feed, RackId, Room, StripId }
+
+// The strips that a device is plugged into.
+pub data Hookup { a: StripId? = none, b: StripId? = none }
+
+pub fn Hookup.on(self, feed: Feed) -> StripId? {
+  match feed {
+    :a => @a
+    :b => @b
+  }
+}
+
+// The ways to power a device in a rack that's otherwise empty. There are none if it can't go there.
+pub fn hookups(room: Room, device: Device, rack: RackId) -> List<Hookup> {
+  if not can_mount(room, device, rack) { return [] }
+  on_a = usable_strips(room, device, rack, :a)
+  on_b = usable_strips(room, device, rack, :b)
+  match device.supplies {
+    0 => [Hookup {}]
+    1 => on_a.map(a => Hookup { a }) + on_b.map(b => Hookup { b })
+    2 => on_a.flat_map(a => on_b.map(b => Hookup { a, b }))
+  }
+}
+
+fn can_mount(room: Room, device: Device, id: RackId) -> Bool {
+  rack = room.racks[id]
+  if device.pin is some(pin) and pin.rack != id { return false }
+  if rack.max_weight is some(limit) and device.weight > limit { return false }
+  device.height <= rack.height
+}
+
+fn usable_strips(room: Room, device: Device, rack: RackId, feed: Feed) -> List<StripId> {
+  room.strips_in(rack).filter(id => {
+    strip = room.strips[id]
+    strip.feed == feed and strip.capacity >= device.power and strip.outlets.has(device.plug)
+  })
+}
+
+// Reasons why no layout can exist. A room that has none may still turn out to be impossible.
+pub fn obstacles(room: Room) -> List<Text> {
+  homeless_devices(room)
+    + clashing_pins(room)
+    + space_shortages(room)
+    + power_shortages(room)
+    + port_shortages(room)
+    + missing_stock(room)
+}
+
+fn homeless_devices(room: Room) -> List<Text> {
+  var found = List<Text>()
+  for device in room.devices {
+    if not room.rack_ids().any(rack => can_mount(room, device, rack)) {
+      found.push(
+        "{device.name} has no rack that can take {device.height}U and {weight_text(device.weight)}"
+      )
+    } else if room.rack_ids().all(rack => hookups(room, device, rack).is_empty()) {
+      feeds = if device.supplies == 2 { "each feed" } else { "either feed" }
+      found.push(
+        "{device.name} has no rack with a {device.plug} outlet for {device.power} W on {feeds}"
+      )
+    }
+  }
+
+  found
+}
+
+fn clashing_pins(room: Room) -> List<Text> {
+  var found = List<Text>()
+  for id, device in room.devices {
+    spot = device.fixed_spot() else continue
+    for earlier in room.devices[..id] {
+      other = earlier.fixed_spot() else continue
+      unit = max(spot.bottom, other.bottom)
+      if other.rack == spot.rack and unit <= min(spot.top, other.top) {
+        rack = room.racks[spot.rack]
+        found.push("{earlier.name} and {device.name} are both pinned to U{unit} of {rack.name}")
+      }
+    }
+  }
+
+  found
+}
+
+fn space_shortages(room: Room) -> List<Text> {
+  var found = List<Text>()
+  needed = room.devices.sum(device => device.height)
+  available = room.racks.sum(rack => rack.height)
+  if needed > available {
+    found.push("the devices need {needed}U, and the racks have {available}U")
+  }
+
+  if room.racks.size < 2 and not room.pairs.is_empty() {
+    found.push("a redundant pair needs two racks")
+  }
+
+  found
+}
+
+fn power_shortages(room: Room) -> List<Text> {
+  var found = List<Text>()
+  dual = room.devices.sum(device => if device.supplies == 2 { device.power } else { 0 })
+  single = room.devices.sum(device => if device.supplies == 1 { device.power } else { 0 })
+  for feed in Feed.all {
+    capacity = room.capacity(feed)
+    if dual > capacity {
+      found.push("feed {feed.label} gives {capacity} W, but {dual} W would fall back on it")
+    }
+  }
+
+  spare = room.capacity_a + room.capacity_b - 2 * dual
+  if found.is_empty() and single > spare {
+    found.push("the single-supply devices draw {single} W, and the feeds can spare {spare} W")
+  }
+
+  found
+}
+
+fn port_shortages(room: Room) -> List<Text> {
+  var wanted = Map<(rooms.DeviceId, Text), Int>(), found = List<Text>()
+  for link in room.links {
+    wanted.increment((link.from, link.connector))
+    wanted.increment((link.to, link.connector))
+  }
+
+  for (id, connector), count in wanted {
+    device = room.devices[id]
+    ports = device.ports.count(port => port == connector)
+    if count > ports {
+      found.push("{device.name} has too few {connector} ports: it needs {count}, and has {ports}")
+    }
+  }
+
+  found
+}
+
+fn missing_stock(room: Room) -> List<Text> {
+  var connectors = Set.of(room.links.map(link => link.connector))
+  for device in room.devices {
+    if device.supplies > 0 { connectors.add(device.plug) }
+  }
+
+  connectors.keys()
+    .filter(connector => room.stock_of(connector).is_empty())
+    .map(name => "{name} has no stock lengths, so add a line such as: stock {name} 1m 2m 3m")
+}

@@ -1,0 +1,58 @@
+import ./samples { room_with }
+
+const one_rack = """
+  rack R height=4U rise=0m max-weight=50kg
+  strip A1 rack=R feed=A capacity=9000W outlets=4xC13,1xC19
+  strip A2 rack=R feed=A capacity=100W outlets=4xC13
+  strip B1 rack=R feed=B capacity=9000W outlets=4xC13
+  stock C13 2m
+  stock C19 2m
+  """
+
+const small = "height=1U weight=1kg"
+
+fn obstacles_with(lines: [Str]) -> List<Text> {
+  obstacles(room_with("{one_rack}\n{lines.join("\n")}"))
+}
+
+test "a device may use any strip that has its plug and its watts" {
+  room = room_with(
+    "{one_rack}\ndevice x {small} power=100W supplies=2\ndevice y {small} power=101W supplies=1"
+  )
+  expect hookups(room, room.devices[0], 0) == [Hookup { a: 0, b: 2 }, Hookup { a: 1, b: 2 }]
+  expect hookups(room, room.devices[1], 0) == [Hookup { a: 0 }, Hookup { b: 2 }]
+  expect obstacles(room).is_empty()
+}
+
+test "a device that suits no rack is named" {
+  expect obstacles_with(["device x height=1U weight=51kg power=0W"])
+    == ["x has no rack that can take 1U and 51 kg"]
+  expect obstacles_with(["device x {small} power=5W supplies=2 plug=C19"])
+    == ["x has no rack with a C19 outlet for 5 W on each feed"]
+}
+
+test "all the obstacles are listed at once" {
+  expect obstacles_with([
+    "device x height=3U weight=1kg power=0W rack=R at=1 ports=2xsfp",
+    "device y height=2U weight=1kg power=0W rack=R at=3 ports=1xsfp",
+    "link x y type=sfp count=2",
+    "pair x y",
+  ])
+    == [
+      "x and y are both pinned to U3 of R",
+      "the devices need 5U, and the racks have 4U",
+      "a redundant pair needs two racks",
+      "y has too few sfp ports: it needs 2, and has 1",
+      "sfp has no stock lengths, so add a line such as: stock sfp 1m 2m 3m",
+    ]
+}
+
+test "a load that the feeds could only carry together is refused" {
+  dual = "{small} power=6000W supplies=2"
+  expect obstacles_with(["device x {dual}", "device y {dual}"]) == [
+    "feed A gives 10000 W, but 12000 W would fall back on it",
+    "feed B gives 10000 W, but 12000 W would fall back on it",
+  ]
+  expect obstacles_with(["device x {dual}", "device y {small} power=8001W supplies=1"])
+    == ["the single-supply devices draw 8001 W, and the feeds can spare 8000 W"]
+}
