@@ -5,7 +5,7 @@ import ./measures { Count, Millimeters }
 import ./rooms { Room, Spot }
 
 // A rack unit is 44.45 mm.
-fn height_of(units: Int) -> Int { (units * 4445).ceil_div(100) }
+pub fn height_of(units: Int) -> Int { (units * 4445).ceil_div(100) }
 
 // A cord goes to the side of the rack, and then up or down to its outlet.
 pub fn cord_needs(room: Room, spot: Spot, outlet_unit: Int) -> Int {

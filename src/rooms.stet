@@ -96,6 +96,10 @@ pub fn Room.stock_of(self, connector: Str) -> [Millimeters] {
   if @stock.get(connector) is some(lengths) { lengths } else { [] }
 }
 
+pub fn Room.longest_in_stock(self, connector: Str) -> Millimeters {
+  @stock_of(connector).max() else panic("screening refuses a connector that has no stock")
+}
+
 // Where a device is mounted. It fills the units from `bottom` to `top`, including both.
 pub data Spot { rack: RackId, bottom: Int, top: Int }
 
