@@ -13,6 +13,14 @@ pub fn Hookup.on(self, feed: Feed) -> StripId? {
   }
 }
 
+pub fn Hookup.only_feed(self) -> Feed? {
+  match (@a, @b) {
+    (some(_), none) => :a
+    (none, some(_)) => :b
+    (none, none) | (some(_), some(_)) => none
+  }
+}
+
 // The ways to power a device in a rack that's otherwise empty. There are none if it can't go there.
 pub fn hookups(room: Room, device: Device, rack: RackId) -> List<Hookup> {
   if not can_mount(room, device, rack) { return [] }
