@@ -1,0 +1,42 @@
+// Makes a plan for a room: the search proposes one, and the safety check decides.
+import ./drafts { Draft }
+import ./lengths
+import ./plans { Cable, Plan }
+import ./rooms { Link, Room }
+import ./safety
+import ./screening
+import ./search { Effort }
+import ./sockets
+
+pub type NoPlan =
+  | impossible(obstacles: List<Text>)
+  | not_found(faults: List<Text>)  // those of the closest attempt
+
+pub fn plan_room(room: Room, seed: Int = 1, effort: Effort = 1) -> Plan {
+  claim if succeeds { safety.is_safe(room, result) }
+
+  obstacles = screening.obstacles(room)
+  if not obstacles.is_empty() { fail NoPlan.impossible(obstacles) }
+  draft = search.best_draft(room, seed, effort)
+  faults = draft.faults()
+  if not faults.is_empty() {
+    fail NoPlan.not_found(faults.map(fault => fault.describe(room)))
+  }
+
+  ports = sockets.assign_ports(room) catch _ { panic("screening has counted the ports") }
+  cables = List.filled_by(room.links.size, id => cable_for(draft, room.links[id], ports[id]))
+  plan = Plan { placements: draft.placements, cables }
+  if not safety.is_safe(room, plan) { panic("a layout with no faults failed the safety check") }
+  plan
+}
+
+fn cable_for(draft: Draft, link: Link, ports: (Size, Size)) -> Cable {
+  room = draft.room
+  from = draft.placements[link.from].spot
+  to = draft.placements[link.to].spot
+  route = draft.routes.trays(from.rack, to.rack) else panic("a missing route is a fault")
+  needed = lengths.cable_needs(room, from, to, route.sum(tray => room.trays[tray].length))
+  length = lengths.shortest_in_stock(room.stock_of(link.connector), needed)
+    else panic("a cable that can't reach is a fault")
+  Cable { from_port: ports.0, to_port: ports.1, route, length }
+}

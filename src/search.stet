@@ -1,0 +1,95 @@
+// Looks for a good layout by simulated annealing, one goal at a time. Nothing here is trusted,
+// since the planner checks the result.
+import ./drafts { Change, Draft }
+import ./measures
+import ./moves { Move, Mover, pick }
+import ./rooms { Room }
+import ./scores { Goal, Score }
+
+pub type Effort = Int where 1 <= it <= measures.max_number
+
+// These keep each rack filled from the bottom, heaviest first.
+const orderly_moves: List<Move> = [
+  :relocate,
+  :relocate,
+  :trade,
+  :trade,
+  :trade,
+  :swap_racks,
+  :replug,
+  :replug,
+]
+
+const all_moves: List<Move> = orderly_moves + [:reorder, :reorder, :reorder, :lift, :lift, :settle]
+
+// The temperature falls from `hot` to `cold`, which are in the goal's own units.
+type Stage { goal: Goal, moves: List<Move>, hot: F64, cold: F64 }
+
+const orderly_repair = Stage { goal: :faults, moves: orderly_moves, hot: 80.0, cold: 2.0 }
+const any_repair = Stage { ..orderly_repair, moves: all_moves }
+
+const stages: List<Stage> = [orderly_repair, any_repair, any_repair]
+
+const steps_per_device = 1000
+
+// Returns the best layout that it finds, which may still have faults.
+pub fn best_draft(room: Room, seed: Int, effort: Effort) -> Draft {
+  var mover = Mover(room, seed)
+  var draft = Draft(room, room.device_ids().map(id => mover.random_choice(id)))
+  for stage in stages {
+    anneal(edit draft, edit mover, stage, effort * steps_per_device * room.devices.size)
+  }
+
+  draft
+}
+
+// Leaves the draft at the best layout that it passed through.
+fn anneal(edit draft: Draft, edit mover: Mover, stage: Stage, steps: Int) {
+  var best = copy draft.choices, best_score = draft.score
+  for step in 0..steps {
+    if best_score.of(stage.goal) == 0 { break }
+    temperature = stage.hot * (stage.cold / stage.hot).pow(F64(step) / F64(steps))
+    tolerance = -temperature * (1.0 - mover.rng.float()).ln()
+    try_moves(
+      edit draft,
+      edit mover,
+      stage.moves,
+      (before, after) => is_tolerable(before, after, stage.goal, tolerance),
+    )
+    if draft.score < best_score {
+      best = draft.choices
+      best_score = draft.score
+    }
+  }
+
+  _ = draft.apply(draft.room.device_ids().map(id => Change { id, choice: best[id] }))
+}
+
+// A more important goal is never given up for this one, and less important ones don't count yet.
+fn is_tolerable(before: Score, after: Score, goal: Goal, tolerance: F64) -> Bool {
+  for earlier in Goal.all[..Int(goal)] {
+    if after.of(earlier) != before.of(earlier) { return after.of(earlier) < before.of(earlier) }
+  }
+
+  F64(after.of(goal) - before.of(goal)) <= tolerance
+}
+
+// Makes one move, or sometimes several, since in a tight room the way from one sound layout to the
+// next may lead through a faulty one. They're undone unless they should be kept.
+fn try_moves(
+  edit draft: Draft,
+  edit mover: Mover,
+  allowed: [Move],
+  should_keep: fn(Score, Score) -> Bool,
+) {
+  before = draft.score
+  var undo = List<Change>(), id = mover.rng.below(draft.choices.size)
+  loop {
+    move = pick(edit mover.rng, allowed)
+    undo = draft.apply(mover.propose(draft, move, id)) + undo
+    if mover.rng.chance(0.7) { break }
+    if mover.rng.chance(0.7) { id = mover.rng.below(draft.choices.size) }
+  }
+
+  if not should_keep(before, draft.score) { _ = draft.apply(undo) }
+}
