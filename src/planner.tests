@@ -65,3 +65,52 @@ test "racks can be filled to the last unit" {
   racks = plan_for([two_racks, devices.join("\n")]).racks()
   expect racks[0] == racks[3] and racks[1] == racks[2]
 }
+
+test "each group of connected devices shares a rack, and the busiest groups are neighbors" {
+  var lines: List<Text> = ["tray R0 R1 length=3m", "tray R1 R2 length=3m", "stock sfp 20m"]
+  for group in 0..3 {
+    lines.push("rack R{group} height=4U rise=0.2m")
+    for member in 0..4 { lines.push(passive("d{group}{member}", 1, 10)) }
+    for member in 1..4 {
+      lines.push("link d{group}0 d{group}{member} type=sfp count=4")
+    }
+  }
+
+  lines += ["link d00 d10 type=sfp", "link d00 d20 type=sfp"]
+  groups = plan_for([lines.join("\n")]).racks().chunks(4).map(racks => Set.of(racks).keys())
+  expect groups == [[1], [0], [2]] or groups == [[1], [2], [0]]
+}
+
+test "two heavy devices each get the bottom of a rack" {
+  expect plan_for([two_racks, passive("x", 4, 80), passive("y", 4, 70)]).bottoms() == [1, 1]
+}
+
+test "a light device goes below a heavy one if that's the only way to fit" {
+  plan = plan_for([
+    "rack R height=6U rise=0m",
+    passive("shelf", 1, 1, "rack=R at=2"),
+    passive("heavy", 4, 60),
+    passive("light", 1, 5),
+  ])
+  expect plan.bottoms() == [2, 3, 1]
+}
+
+test "a device is lifted just far enough for its cable to reach" {
+  plan = plan_for([
+    "rack R height=42U rise=0m",
+    passive("switch", 1, 5, "rack=R at=42"),
+    passive("storage", 4, 60),
+    passive("server", 1, 9),
+    "link server switch type=sfp",
+    "stock sfp 2m",
+  ])
+
+  // Two leads and 18 units are 1.8 m, and with slack 1.98 m.
+  expect plan.bottoms() == [42, 1, 25]
+}
+
+test "single-supply devices are balanced between the feeds" {
+  servers = [400, 300, 200, 100].map(watts => server("s{watts}", watts, 1) + " rack=R1")
+  room = room_with("{two_racks}\n{servers.join("\n")}")
+  expect plan_room(room).peak_on_feed(room, :a) == 500
+}

@@ -28,7 +28,12 @@ type Stage { goal: Goal, moves: List<Move>, hot: F64, cold: F64 }
 const orderly_repair = Stage { goal: :faults, moves: orderly_moves, hot: 80.0, cold: 2.0 }
 const any_repair = Stage { ..orderly_repair, moves: all_moves }
 
-const stages: List<Stage> = [orderly_repair, any_repair, any_repair]
+const repairs: List<Stage> = [orderly_repair, any_repair, any_repair]
+
+const improvements: List<Stage> = [
+  Stage { goal: :disorder, moves: all_moves, hot: 30_000.0, cold: 100.0 },
+  Stage { goal: :distance, moves: orderly_moves, hot: 8000.0, cold: 100.0 },
+]
 
 const steps_per_device = 1000
 
@@ -36,8 +41,15 @@ const steps_per_device = 1000
 pub fn best_draft(room: Room, seed: Int, effort: Effort) -> Draft {
   var mover = Mover(room, seed)
   var draft = Draft(room, room.device_ids().map(id => mover.random_choice(id)))
-  for stage in stages {
-    anneal(edit draft, edit mover, stage, effort * steps_per_device * room.devices.size)
+  steps = effort * steps_per_device * room.devices.size
+  for stage in repairs { anneal(edit draft, edit mover, stage, steps) }
+  if draft.score.faults > 0 { return draft }
+
+  for stage in improvements { anneal(edit draft, edit mover, stage, steps) }
+
+  // Only real gains are kept at the end, so equal devices aren't shuffled for nothing.
+  for _ in 0..steps / 4 {
+    try_moves(edit draft, edit mover, all_moves, (before, after) => after < before)
   }
 
   draft
