@@ -1,0 +1,95 @@
+// The cables and cords to buy for a plan.
+import ./measures { Millimeters }
+import ./plans { Plan }
+import ./rooms { Feed, Room }
+
+pub table Purpose | label: Str {
+  network         | "network cable"
+  power           | "power cord"
+}
+
+pub data Product { purpose: Purpose, connector: Text, length: Millimeters }
+
+// Returns how many of each product to buy.
+pub fn quantities(room: Room, plan: Plan) -> Map<Product, Int> {
+  require plan.cables.size == room.links.size, plan.placements.size == room.devices.size
+  claim every product: Product {
+    (result.get(product) else 0) == times_used(room, plan, product)
+  }
+
+  tally(cables(room, plan) + cords(room, plan, :a) + cords(room, plan, :b))
+}
+
+spec fn times_used(room: Room, plan: Plan, product: Product) -> Int {
+  uses_as_cable(room, plan, product, room.links.size)
+    + uses_as_cord(room, plan, product, :a, room.devices.size)
+    + uses_as_cord(room, plan, product, :b, room.devices.size)
+}
+
+// Among the links before `end`.
+spec fn uses_as_cable(room: Room, plan: Plan, product: Product, end: Int) -> Int {
+  range_list(0, end).count(
+    id => product.purpose == :network
+      and room.links[id].connector == product.connector
+      and plan.cables[id].length == product.length
+  )
+}
+
+// Among the devices before `end`.
+spec fn uses_as_cord(room: Room, plan: Plan, product: Product, feed: Feed, end: Int) -> Int {
+  range_list(0, end).count(
+    id => product.purpose == :power
+      and room.devices[id].plug == product.connector
+      and plan.placements[id].cord(feed)?.length == product.length
+  )
+}
+
+fn cables(room: Room, plan: Plan) -> List<Product> {
+  claim every product: Product {
+    result.count(each => each == product) == uses_as_cable(room, plan, product, room.links.size)
+  }
+
+  var products = List<Product>()
+  for id, link in room.links {
+    invariant every product: Product {
+      products.count(each => each == product) == uses_as_cable(room, plan, product, id)
+    }
+
+    products.push(Product {
+      purpose: :network,
+      connector: link.connector,
+      length: plan.cables[id].length,
+    })
+  }
+
+  products
+}
+
+fn cords(room: Room, plan: Plan, feed: Feed) -> List<Product> {
+  claim every product: Product {
+    result.count(each => each == product)
+      == uses_as_cord(room, plan, product, feed, room.devices.size)
+  }
+
+  var products = List<Product>()
+  for id, device in room.devices {
+    invariant every product: Product {
+      products.count(each => each == product) == uses_as_cord(room, plan, product, feed, id)
+    }
+
+    cord = plan.placements[id].cord(feed) else continue
+    products.push(Product { purpose: :power, connector: device.plug, length: cord.length })
+  }
+
+  products
+}
+
+fn tally(products: [Product]) -> Map<Product, Int> {
+  claim every product: Product {
+    (result.get(product) else 0) == products.count(each => each == product)
+  }
+
+  var counts = Map<Product, Int>()
+  for product in products { counts.increment(product) }
+  counts
+}
