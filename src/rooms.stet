@@ -12,6 +12,10 @@ pub table Feed | label: Str {
   b            | "B"
 }
 
+pub fn Feed.other(self) -> Feed {
+  if self == :a { :b } else { :a }
+}
+
 pub data Rack {
   name: Text,
   height: Units,
@@ -89,6 +93,13 @@ pub fn Room.capacity(self, feed: Feed) -> Watts {
   match feed {
     :a => @capacity_a
     :b => @capacity_b
+  }
+}
+
+pub fn Room.name_of(self, point: Point) -> Text {
+  match point {
+    :rack(rack) => @racks[rack].name
+    :junction(junction) => @junctions[junction]
   }
 }
 

@@ -1,0 +1,126 @@
+// The printed plan.
+import unicode
+import ./front_views
+import ./measures { length_text }
+import ./plans { Plan }
+import ./rooms { DeviceId, Feed, Point, RackId, Room, StripId, TrayId }
+import ./safety
+import ./shopping
+
+pub fn render(room: Room, plan: Plan) -> Text {
+  proved require safety.is_safe(room, plan)
+
+  [
+    section("Front views", front_views.draw(room, plan)),
+    section("Outlet plan", outlet_plan(room, plan)),
+    section("If a feed fails", Feed.all.map(feed => failure(room, plan, feed)).join("")),
+    section("Network cables", cable_table(room, plan)),
+    section("Shopping list", shopping_list(room, plan)),
+  ].join("\n")
+}
+
+fn section(title: Str, body: Str) -> Text {
+  "{title}\n{"=".repeat(title.size)}\n{if body.is_empty() { "None.\n" } else { body }}"
+}
+
+fn with_headings(headings: List<Text>, rows: [List<Text>], alignments: [unicode.Align]) -> Text {
+  if rows.is_empty() { "" } else { unicode.format_table([headings] + rows, alignments) }
+}
+
+fn outlet_plan(room: Room, plan: Plan) -> Text {
+  strips = room.rack_ids().flat_map(rack => room.strips_in(rack))
+  strips.map(strip => strip_plan(room, plan, strip)).join("\n")
+}
+
+fn strip_plan(room: Room, plan: Plan, id: StripId) -> Text {
+  strip = room.strips[id]
+  var plugged = List<(plans.Cord, DeviceId)>()
+  for device, placement in plan.placements {
+    if placement.cord(strip.feed) is some(cord) and cord.strip == id {
+      plugged.push((cord, device))
+    }
+  }
+
+  plugged.sort_by(((cord, _)) => cord.outlet)
+  rows = plugged.map(((cord, device)) => outlet_row(cord, room.devices[device]))
+  place = "rack {room.racks[strip.rack].name}, feed {strip.feed.label}"
+  outlets = "{rows.size} of {strip.outlets.size} outlets"
+  load = "at most {plan.peak_on_strip(room, id)} of {strip.capacity} W"
+  "{strip.name} ({place}): {outlets}, {load}\n"
+    + with_headings(["  Outlet", "Plug", "Device", "Draw", "Cord"], rows, [
+      :right,
+      :left,
+      :left,
+      :right,
+      :right,
+    ])
+}
+
+fn outlet_row(cord: plans.Cord, device: rooms.Device) -> List<Text> {
+  ["{cord.outlet + 1}", device.plug, device.name, "{device.power} W", length_text(cord.length)]
+}
+
+fn failure(room: Room, plan: Plan, failed: Feed) -> Text {
+  live = failed.other()
+  load = "{plan.peak_on_feed(room, live)} of {room.capacity(live)} W"
+  lost = room.device_ids().filter(id => plan.placements[id].only_feed() == failed)
+  names = lost.map(id => room.devices[id].name).join(", ")
+  outcome = if lost.is_empty() {
+    "Nothing goes off."
+  } else {
+    "Single-supply devices that go off: {names}"
+  }
+
+  "If {failed.label} fails, {live.label} carries at most {load}.\n  {outcome}\n"
+}
+
+fn cable_table(room: Room, plan: Plan) -> Text {
+  var rows = List<List<Text>>()
+  for id, link in room.links {
+    cable = plan.cables[id]
+    rows.push([
+      room.devices[link.from].name,
+      "{cable.from_port + 1}",
+      room.devices[link.to].name,
+      "{cable.to_port + 1}",
+      link.connector,
+      length_text(cable.length),
+      route_text(room, plan.placements[link.from].spot.rack, cable.route),
+    ])
+  }
+
+  with_headings(["From", "Port", "To", "Port", "Type", "Length", "Route"], rows, [
+    :left,
+    :right,
+    :left,
+    :right,
+    :left,
+    :right,
+  ])
+}
+
+fn route_text(room: Room, start: RackId, route: [TrayId]) -> Text {
+  var point = Point.rack(start), text = room.name_of(point)
+  if route.is_empty() { return "within {text}" }
+  for tray in route {
+    point = room.trays[tray].far_end(point) else panic("a safe plan's routes are unbroken")
+    text.add(" > {room.name_of(point)}")
+  }
+
+  text
+}
+
+fn shopping_list(room: Room, plan: Plan) -> Text {
+  var entries = shopping.quantities(room, plan).entry_list(), rows = List<List<Text>>()
+  entries.sort_by(entry => (Int(entry.key.purpose), entry.key.connector[..], entry.key.length))
+  for entry in entries {
+    product = entry.key
+    rows.push([
+      "{entry.value}",
+      length_text(product.length),
+      "{product.connector} {product.purpose.label}",
+    ])
+  }
+
+  with_headings(["Count", "Length", "Item"], rows, [:right, :right])
+}
