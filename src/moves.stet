@@ -2,6 +2,7 @@
 import random
 import ./drafts { Change, Draft }
 import ./fittings { Choice }
+import ./grouping
 import ./rooms { DeviceId, RackId, Room }
 import ./screening { Hookup }
 
@@ -17,6 +18,7 @@ pub type Move =
 pub type Mover {
   hookups: List<List<List<Hookup>>>,  // by device, and then by rack
   racks_for: List<List<RackId>>,
+  peers: List<List<DeviceId>>,
   natural_ranks: List<Int>,
   pub rng: random.Rng,
 }
@@ -31,19 +33,34 @@ pub fn Mover.new(room: Room, seed: Int) -> Mover {
     natural_ranks[id] = rank
   }
 
-  Mover { hookups, racks_for, natural_ranks, rng: random.new(seed) }
+  var peers = List.filled(room.devices.size, List<DeviceId>())
+  for link in room.links {
+    peers[link.from].push(link.to)
+    peers[link.to].push(link.from)
+  }
+
+  Mover { hookups, racks_for, peers, natural_ranks, rng: random.new(seed) }
 }
 
-pub fn Mover.random_choice(edit self, id: DeviceId) -> Choice {
-  rack = pick(edit @rng, @racks_for[id])
-  Choice { rack, hookup: pick(edit @rng, @hookups[id][rack]), rank: @natural_ranks[id] }
+pub fn Mover.first_choices(edit self, room: Room) -> List<Choice> {
+  racks = grouping.first_racks(room, @racks_for)
+  room.device_ids().map(id => {
+    hookup = pick(edit @rng, @hookups[id][racks[id]])
+    Choice { rack: racks[id], hookup, rank: @natural_ranks[id] }
+  })
+}
+
+// Half the time, this is the rack of something that the device is linked to.
+fn Mover.destination(edit self, draft: Draft, id: DeviceId) -> RackId {
+  if @rng.chance(0.5) and @rng.choice(@peers[id]) is some(peer) { return draft.choices[peer].rack }
+  pick(edit @rng, @racks_for[id])
 }
 
 // Proposes a move of this kind that involves the device. It may come to nothing.
 pub fn Mover.propose(edit self, draft: Draft, move: Move, id: DeviceId) -> List<Change> {
   choice = draft.choices[id]
   here = choice.rack
-  there = pick(edit @rng, @racks_for[id])
+  there = @destination(draft, id)
   match move {
     :relocate => @send(draft, [id], there)
     :trade => {

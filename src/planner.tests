@@ -114,3 +114,20 @@ test "single-supply devices are balanced between the feeds" {
   room = room_with("{two_racks}\n{servers.join("\n")}")
   expect plan_room(room).peak_on_feed(room, :a) == 500
 }
+
+// A search from a random start gave up on rooms like this one.
+test "full racks of servers that short cables tie to their switches" {
+  var lines: List<Text> = ["stock sfp 2m 3m"]
+  for rack in 0..5 {
+    lines += ["rack R{rack} height=20U rise=0.3m", passive("switch{rack}", 1, 5)]
+    if rack > 0 { lines.push("tray R{rack - 1} R{rack} length=0.8m") }
+    for at, height in [4, 4, 4, 2, 2, 2, 1] {
+      lines += [
+        passive("s{rack}{at}", height, 10 * height),
+        "link s{rack}{at} switch{rack} type=sfp",
+      ]
+    }
+  }
+
+  expect plan_for([lines.join("\n")]).cables.all(cable => cable.route.is_empty())
+}

@@ -25,14 +25,18 @@ const all_moves: List<Move> = orderly_moves + [:reorder, :reorder, :reorder, :li
 // The temperature falls from `hot` to `cold`, which are in the goal's own units.
 type Stage { goal: Goal, moves: List<Move>, hot: F64, cold: F64 }
 
-const orderly_repair = Stage { goal: :faults, moves: orderly_moves, hot: 80.0, cold: 2.0 }
-const any_repair = Stage { ..orderly_repair, moves: all_moves }
-
-const repairs: List<Stage> = [orderly_repair, any_repair, any_repair]
+// Cool stages come first, since they keep the starting groups together. Hot ones break them up.
+const repairs: List<Stage> = [
+  Stage { goal: :faults, moves: orderly_moves, hot: 8.0, cold: 2.0 },
+  Stage { goal: :faults, moves: all_moves, hot: 8.0, cold: 2.0 },
+  Stage { goal: :faults, moves: orderly_moves, hot: 80.0, cold: 2.0 },
+  Stage { goal: :faults, moves: all_moves, hot: 80.0, cold: 2.0 },
+]
 
 const improvements: List<Stage> = [
   Stage { goal: :disorder, moves: all_moves, hot: 30_000.0, cold: 100.0 },
-  Stage { goal: :distance, moves: orderly_moves, hot: 8000.0, cold: 100.0 },
+  Stage { goal: :distance, moves: orderly_moves, hot: 6000.0, cold: 400.0 },
+  Stage { goal: :distance, moves: orderly_moves, hot: 800.0, cold: 50.0 },
 ]
 
 const steps_per_device = 1000
@@ -40,7 +44,7 @@ const steps_per_device = 1000
 // Returns the best layout that it finds, which may still have faults.
 pub fn best_draft(room: Room, seed: Int, effort: Effort) -> Draft {
   var mover = Mover(room, seed)
-  var draft = Draft(room, room.device_ids().map(id => mover.random_choice(id)))
+  var draft = Draft(room, mover.first_choices(room))
   steps = effort * steps_per_device * room.devices.size
   for stage in repairs { anneal(edit draft, edit mover, stage, steps) }
   if draft.score.faults > 0 { return draft }
