@@ -115,3 +115,25 @@ test "a tiny room gets a plan exactly when one exists" (tiny: Tiny) {
     expect planner.plan_room(room) fails _
   }
 }
+
+// The search used to settle for one rack that was slightly overweight.
+test "a cable that only reaches between the tops of two racks" {
+  tiny = Tiny {
+    servers: [
+      Server { height: 2, weight: 2, power: 1, supplies: 2 },
+      Server { height: 1, weight: 2, power: 2, supplies: 1 },
+      Server { height: 1, weight: 3, power: 2, supplies: 1 },
+      Server { height: 2, weight: 1, power: 1, supplies: 1 },
+    ],
+    cabinets: [
+      Cabinet { extra_height: 3, outlets: 3, extra_power: 1, max_weight: 1 },
+      Cabinet { extra_height: 2, outlets: 1, extra_power: 2, max_weight: 3 },
+    ],
+    extra_feed_power: [3, 3],
+    linked: (0, 2),
+    paired: (0, 0),
+    reach: 1,
+  }
+
+  expect planner.plan_room(reader.read_room(tiny.file())).cables[0].route == [0]
+}

@@ -13,6 +13,7 @@ pub type Move =
   | replug      // a device changes strips
   | reorder     // two devices in a rack change places
   | lift        // a device rises or falls, leaving a gap below it
+  | hoist       // both ends of a link go to the top of their racks, nearest the trays
   | settle      // a rack goes back to its natural order
 
 pub type Mover {
@@ -88,6 +89,10 @@ pub fn Mover.propose(edit self, draft: Draft, move: Move, id: DeviceId) -> List<
 
       [Change { id, choice: Choice { ..choice, floor } }]
     }
+    :hoist => {
+      peer = @rng.choice(@peers[id]) else return []
+      [hoist(draft, id), hoist(draft, peer)]
+    }
     :settle => draft.members[here].map(member => {
       Change {
         id: member,
@@ -111,6 +116,16 @@ fn Mover.send(self, draft: Draft, ids: [DeviceId], rack: RackId) -> List<Change>
   }
 
   changes
+}
+
+fn hoist(draft: Draft, id: DeviceId) -> Change {
+  choice = draft.choices[id]
+  highest = draft.members[choice.rack].map(member => draft.choices[member].rank).max()
+    else panic("a device is in its own rack")
+  Change {
+    id,
+    choice: Choice { ..choice, rank: highest + 1, floor: draft.room.racks[choice.rack].height },
+  }
 }
 
 fn swap_ranks(draft: Draft, one: DeviceId, other: DeviceId) -> List<Change> {

@@ -20,15 +20,19 @@ const orderly_moves: List<Move> = [
   :replug,
 ]
 
-const all_moves: List<Move> = orderly_moves + [:reorder, :reorder, :reorder, :lift, :lift, :settle]
+const all_moves: List<Move> =
+  orderly_moves + [:reorder, :reorder, :reorder, :lift, :lift, :hoist, :settle]
 
 // The temperature falls from `hot` to `cold`, which are in the goal's own units.
 type Stage { goal: Goal, moves: List<Move>, hot: F64, cold: F64 }
 
 // Cool stages come first, since they keep the starting groups together. Hot ones break them up.
-const repairs: List<Stage> = [
+const cool_repairs: List<Stage> = [
   Stage { goal: :faults, moves: orderly_moves, hot: 8.0, cold: 2.0 },
   Stage { goal: :faults, moves: all_moves, hot: 8.0, cold: 2.0 },
+]
+
+const hot_repairs: List<Stage> = [
   Stage { goal: :faults, moves: orderly_moves, hot: 80.0, cold: 2.0 },
   Stage { goal: :faults, moves: all_moves, hot: 80.0, cold: 2.0 },
 ]
@@ -41,12 +45,19 @@ const improvements: List<Stage> = [
 
 const steps_per_device = 1000
 
+// Each round is another chance to leave a layout that almost works, but never will.
+const hot_rounds = 4
+
 // Returns the best layout that it finds, which may still have faults.
 pub fn best_draft(room: Room, seed: Int, effort: Effort) -> Draft {
   var mover = Mover(room, seed)
   var draft = Draft(room, mover.first_choices(room))
   steps = effort * steps_per_device * room.devices.size
-  for stage in repairs { anneal(edit draft, edit mover, stage, steps) }
+  for stage in cool_repairs { anneal(edit draft, edit mover, stage, steps) }
+  for _ in 0..hot_rounds {
+    for stage in hot_repairs { anneal(edit draft, edit mover, stage, steps) }
+  }
+
   if draft.score.faults > 0 { return draft }
 
   for stage in improvements { anneal(edit draft, edit mover, stage, steps) }
