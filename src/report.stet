@@ -6,12 +6,13 @@ import ./plans { Plan }
 import ./rooms { DeviceId, Feed, Point, RackId, Room, StripId, TrayId }
 import ./safety
 import ./shopping
+import ./stacking
 
 pub fn render(room: Room, plan: Plan) -> Text {
   proved require safety.is_safe(room, plan)
 
   [
-    section("Front views", front_views.draw(room, plan)),
+    section("Front views", front_views.draw(room, plan) + mounting_notes(room, plan)),
     section("Outlet plan", outlet_plan(room, plan)),
     section("If a feed fails", Feed.all.map(feed => failure(room, plan, feed)).join("")),
     section("Network cables", cable_table(room, plan)),
@@ -25,6 +26,27 @@ fn section(title: Str, body: Str) -> Text {
 
 fn with_headings(headings: List<Text>, rows: [List<Text>], alignments: [unicode.Align]) -> Text {
   if rows.is_empty() { "" } else { unicode.format_table([headings] + rows, alignments) }
+}
+
+// Points out each rack that isn't filled from the bottom, heaviest first, as it may be less stable.
+fn mounting_notes(room: Room, plan: Plan) -> Text {
+  notes = room.rack_ids().filter(rack => not is_bottom_heavy(room, plan, rack)).map(rack => {
+    name = room.racks[rack].name
+    "Note: for everything to fit and reach, {name} isn't filled from the bottom, heaviest first.\n"
+  })
+
+  if notes.is_empty() { "" } else { "\n{notes.join("")}" }
+}
+
+// Devices that are pinned to a unit are the team's own choice, and only count as obstacles.
+fn is_bottom_heavy(room: Room, plan: Plan, rack: RackId) -> Bool {
+  ids = plan.devices_in(room, rack).sorted_by(id => plan.placements[id].spot.bottom)
+  fixed = ids.filter_map(id => room.devices[id].fixed_spot())
+  loose = ids.filter(id => room.devices[id].fixed_spot() is none)
+  items = loose.map(id => stacking.Item { height: room.devices[id].height })
+  lowest = stacking.stack(room.racks[rack].height, fixed, items)
+  loose.map(id => plan.placements[id].spot.bottom) == lowest
+    and loose.map(id => -room.devices[id].weight).is_sorted()
 }
 
 fn outlet_plan(room: Room, plan: Plan) -> Text {

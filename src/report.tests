@@ -64,3 +64,16 @@ test "a plan is printed in full" {
 
     """
 }
+
+test "a rack is pointed out if a device had to be lifted" {
+  (stock, is_lifted) = each(("2m", true), ("5m", false))
+  room = room_with("""
+    rack R height=42U rise=0m
+    device sw height=1U weight=50kg power=0W ports=1xsfp rack=R at=42
+    device db height=2U weight=30kg power=0W ports=1xsfp
+    link sw db type=sfp
+    stock sfp {stock}
+    """)
+  expect render(room, planner.plan_room(room)).contains("R isn't filled from the bottom")
+    == is_lifted
+}
