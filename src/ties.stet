@@ -42,10 +42,8 @@ fn Bundle.judge(self, room: Room, routes: Routes, from: Spot, to: Spot) -> Verdi
   along_trays = routes.length(from.rack, to.rack)
     else return Verdict { fault: :no_route(@link, from.rack, to.rack) }
   needed = lengths.cable_needs(room, from, to, along_trays)
-  Verdict {
-    fault: if needed > @longest { :too_far(@link, needed - @longest) } else { none },
-    distance: needed * @count,
-  }
+  if needed > @longest { return Verdict { fault: :too_far(@link, needed - @longest) } }
+  Verdict { distance: needed * @count }
 }
 
 fn pair_fault(pair: Pair, one: End, other: End) -> Fault? {

@@ -1,0 +1,44 @@
+#!/bin/sh
+# Runs the built program, $PROGRAM, on a large room and on the largest numbers.
+set -eu
+
+# Ten racks, each with a switch and 20 servers that use all of its space and power.
+awk 'BEGIN {
+  print "feed A capacity=61000W\nfeed B capacity=61000W"
+  print "stock C13 1m 2m\nstock dac 2m 3.5m\nstock fiber 10m 20m"
+  for (r = 0; r < 10; r++) {
+    print "rack R" r " height=41U rise=0.3m"
+    print "strip A" r " rack=R" r " feed=A capacity=6100W outlets=24xC13"
+    print "strip B" r " rack=R" r " feed=B capacity=6100W outlets=24xC13"
+    print "device sw" r " height=1U weight=5kg power=100W supplies=2 ports=40xdac,2xfiber"
+    if (r > 0) print "tray R" (r - 1) " R" r " length=0.8m\nlink sw" (r - 1) " sw" r " type=fiber"
+  }
+  for (s = 0; s < 200; s++) {
+    print "device s" s " height=2U weight=" (15 + s % 17) "kg power=300W supplies=2 ports=2xdac"
+    print "link s" s " sw" (s % 10) " type=dac count=2"
+    if (s % 2 == 1) print "pair s" (s - 1) " s" s
+  }
+}' | "$PROGRAM" > plan
+
+to_buy() { awk -v item="$1" '$0 ~ item { total += $1 } END { print total }' plan; }
+test "$(grep -o '41 of 41U' plan | wc -l)" -eq 10
+test "$(to_buy 'C13 power cord')" -eq 420
+test "$(to_buy 'dac network cable')" -eq 400
+test "$(to_buy 'fiber network cable')" -eq 9
+
+most=1000000
+code=0
+"$PROGRAM" > plan 2> err <<ROOM || code=$?
+feed A capacity=${most}W
+feed B capacity=${most}W
+rack R1 height=${most}U rise=${most}m
+rack R2 height=${most}U rise=${most}m
+tray R1 R2 length=${most}m
+device x height=${most}U weight=${most}kg power=0W ports=${most}xfiber
+device y height=${most}U weight=${most}kg power=0W ports=${most}xfiber
+link x y type=fiber count=$most
+stock fiber ${most}m
+cabling slack=$most% lead=${most}m
+ROOM
+test "$code" -eq 1
+grep -q 'more than the longest in stock' err
