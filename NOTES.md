@@ -13,3 +13,14 @@
 4. Every cable and cord is a stock length that covers its real path, slack included.
 5. Losing one rack or one feed never takes out both halves of a redundant pair.
 6. The shopping list has exactly the cables and cords that the plan uses.
+
+## Other rules that a user would notice
+- A rack is filled from the bottom, heaviest first, around any pinned devices. That only gives way when the search finds no other way to fit and reach, and then the plan has a note.
+- So a switch isn't put at the top of its rack unless it's pinned there, or its cables need it.
+- In choosing racks, raising 10 kg by a meter counts as much as a meter of network cable.
+- Where nothing else decides, strips are loaded in proportion to their capacities.
+- A device is only plugged into strips in its own rack. Strips take no rack units, and their outlets are evenly spaced and numbered from 1 at the bottom.
+- Links take each device's lowest free ports of their connector, in the order of the file. A repeated `link` line adds cables, and a repeated `stock` line adds lengths.
+- Trays are overhead, and a route may pass over other racks without dropping into them.
+- No number in a room file may exceed 1,000,000. Lengths are exact to the millimeter and weights to the gram, and anything finer is refused.
+- An unknown setting is refused, so a misspelled limit can't be ignored.

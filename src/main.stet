@@ -2,7 +2,7 @@
 import cli
 import io
 import ./planner { NoPlan }
-import ./promises
+import ./promises  // Nothing calls these, but importing them has them proved with the program.
 import ./reader
 import ./report
 import ./search { Effort }
