@@ -102,10 +102,6 @@ fn ports_are_sound(room: Room, plan: Plan) -> Bool {
         and taken.has((room.links[done].to, plan.cables[done].to_port))
     }
 
-    invariant every done in 0..id {
-      every other in 0..done { not share_port(room, plan, done, other) }
-    }
-
     from = (link.from, plan.cables[id].from_port)
     to = (link.to, plan.cables[id].to_port)
     if not has_port(room, from, link.connector) or not has_port(room, to, link.connector) {

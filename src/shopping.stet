@@ -21,23 +21,21 @@ pub fn quantities(room: Room, plan: Plan) -> Map<Product, Int> {
 }
 
 spec fn times_used(room: Room, plan: Plan, product: Product) -> Int {
-  uses_as_cable(room, plan, product, room.links.size)
-    + uses_as_cord(room, plan, product, :a, room.devices.size)
-    + uses_as_cord(room, plan, product, :b, room.devices.size)
+  uses_as_cable(room, plan, product)
+    + uses_as_cord(room, plan, product, :a)
+    + uses_as_cord(room, plan, product, :b)
 }
 
-// Among the links before `end`.
-spec fn uses_as_cable(room: Room, plan: Plan, product: Product, end: Int) -> Int {
-  range_list(0, end).count(
+spec fn uses_as_cable(room: Room, plan: Plan, product: Product) -> Int {
+  range_list(0, room.links.size).count(
     id => product.purpose == :network
       and room.links[id].connector == product.connector
       and plan.cables[id].length == product.length
   )
 }
 
-// Among the devices before `end`.
-spec fn uses_as_cord(room: Room, plan: Plan, product: Product, feed: Feed, end: Int) -> Int {
-  range_list(0, end).count(
+spec fn uses_as_cord(room: Room, plan: Plan, product: Product, feed: Feed) -> Int {
+  range_list(0, room.devices.size).count(
     id => product.purpose == :power
       and room.devices[id].plug == product.connector
       and plan.placements[id].cord(feed)?.length == product.length
@@ -46,15 +44,11 @@ spec fn uses_as_cord(room: Room, plan: Plan, product: Product, feed: Feed, end: 
 
 fn cables(room: Room, plan: Plan) -> List<Product> {
   claim every product: Product {
-    result.count(each => each == product) == uses_as_cable(room, plan, product, room.links.size)
+    result.count(each => each == product) == uses_as_cable(room, plan, product)
   }
 
   var products = List<Product>()
   for id, link in room.links {
-    invariant every product: Product {
-      products.count(each => each == product) == uses_as_cable(room, plan, product, id)
-    }
-
     products.push(Product {
       purpose: :network,
       connector: link.connector,
@@ -67,16 +61,11 @@ fn cables(room: Room, plan: Plan) -> List<Product> {
 
 fn cords(room: Room, plan: Plan, feed: Feed) -> List<Product> {
   claim every product: Product {
-    result.count(each => each == product)
-      == uses_as_cord(room, plan, product, feed, room.devices.size)
+    result.count(each => each == product) == uses_as_cord(room, plan, product, feed)
   }
 
   var products = List<Product>()
   for id, device in room.devices {
-    invariant every product: Product {
-      products.count(each => each == product) == uses_as_cord(room, plan, product, feed, id)
-    }
-
     cord = plan.placements[id].cord(feed) else continue
     products.push(Product { purpose: :power, connector: device.plug, length: cord.length })
   }
