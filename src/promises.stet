@@ -1,7 +1,7 @@
 // What passing the safety check means for the people who use the room. Each promise is worded as a
 // harm that can't happen, and not as the check words it, so that a slip in the check breaks a
 // proof.
-import ./measures { Watts }
+import ./measures { Millimeters, Watts }
 import ./plans { Placement, Plan }
 import ./rooms { DeviceId, Feed, RackId, Room, Spot, StripId }
 import ./safety { is_on_port, is_safe }
@@ -23,6 +23,66 @@ pub proof fn a_unit_holds_one_device(
   require fills(room, plan, one, rack, unit), fills(room, plan, other, rack, unit)
   claim one == other
   claim rack < room.racks.size and 1 <= unit <= room.racks[rack].height
+}
+
+pub proof fn a_pinned_device_stays_put(room: Room, plan: Plan, id: DeviceId) {
+  require is_safe(room, plan), id < room.devices.size
+  claim if room.devices[id].pin is some(pin) { plan.placements[id].spot.rack == pin.rack }
+  claim if room.devices[id].pin is some(pin) and pin.bottom is some(bottom) {
+    plan.placements[id].spot.bottom == bottom
+  }
+}
+
+pub proof fn no_rack_is_overweight(room: Room, plan: Plan, rack: RackId) {
+  require is_safe(room, plan), rack < room.racks.size
+  claim if room.racks[rack].max_weight is some(limit) {
+    room.device_ids()
+        .sum(id => if plan.placements[id].spot.rack == rack { room.devices[id].weight } else { 0 })
+      <= limit
+  }
+}
+
+pub proof fn every_supply_has_a_cord(room: Room, plan: Plan, id: DeviceId) {
+  require is_safe(room, plan), id < room.devices.size
+
+  spec placement = plan.placements[id]
+
+  claim Int(placement.cord_a is not none) + Int(placement.cord_b is not none)
+    == room.devices[id].supplies
+}
+
+pub proof fn a_cord_can_be_bought_and_plugged_in(room: Room, plan: Plan, id: DeviceId, feed: Feed) {
+  require is_safe(room, plan), id < room.devices.size
+
+  spec placement = plan.placements[id]
+  spec plug = room.devices[id].plug
+
+  claim if placement.cord(feed) is some(cord) { is_on_sale(room, plug, cord.length) }
+  claim if placement.cord(feed) is some(cord) {
+    room.strips.get(cord.strip) is some(strip)
+      and strip.rack == placement.spot.rack
+      and strip.feed == feed
+      and has_socket(strip.outlets, cord.outlet, plug)
+  }
+}
+
+pub proof fn a_cable_can_be_bought_and_plugged_in(room: Room, plan: Plan, id: Size) {
+  require is_safe(room, plan), id < room.links.size
+
+  spec link = room.links[id]
+  spec cable = plan.cables[id]
+
+  claim is_on_sale(room, link.connector, cable.length)
+  claim has_socket(room.devices[link.from].ports, cable.from_port, link.connector)
+  claim has_socket(room.devices[link.to].ports, cable.to_port, link.connector)
+}
+
+spec fn is_on_sale(room: Room, connector: Text, length: Millimeters) -> Bool {
+  room.stock.get(connector) is some(lengths) and lengths.has(length)
+}
+
+spec fn has_socket(sockets: [Text], at: Int, connector: Text) -> Bool {
+  0 <= at < sockets.size and sockets[at] == connector
 }
 
 pub proof fn an_outlet_holds_one_cord(

@@ -90,6 +90,10 @@ fn are_apart(one: Placement, other: Placement) -> Bool {
 fn ports_are_sound(room: Room, plan: Plan) -> Bool {
   require plan.cables.size == room.links.size
   claim if result {
+    every id, link in room.links { ends_fit(room, link, plan.cables[id]) }
+  }
+
+  claim if result {
     every id in 0..room.links.size {
       every other in 0..id { not share_port(room, plan, id, other) }
     }
@@ -118,6 +122,17 @@ fn ports_are_sound(room: Room, plan: Plan) -> Bool {
 
 fn has_port(room: Room, end: (DeviceId, Size), connector: Str) -> Bool {
   room.devices[end.0].ports.get(end.1) is some(found) and found == connector
+}
+
+spec fn ends_fit(room: Room, link: Link, cable: Cable) -> Bool {
+  is_port(room, link.from, cable.from_port, link.connector)
+    and is_port(room, link.to, cable.to_port, link.connector)
+}
+
+spec fn is_port(room: Room, id: DeviceId, port: Size, connector: Text) -> Bool {
+  id < room.devices.size
+    and port < room.devices[id].ports.size
+    and room.devices[id].ports[port] == connector
 }
 
 spec fn share_port(room: Room, plan: Plan, one: Int, other: Int) -> Bool {

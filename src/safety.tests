@@ -60,16 +60,38 @@ test "space is checked" {
   for bad in [spot(0, 2, 2), spot(0, 0, 0), spot(0, 11, 11), spot(0, 3, 4), spot(2, 1, 1)] {
     expect breaks(devices_fit, plan => plan.placements[1].spot = bad)
   }
+}
 
+test "a pinned device has to be in its rack, and at its unit" {
   expect breaks(devices_fit, plan => plan.placements[2].spot = spot(1, 2, 2))
+
+  var pinned = copy room
+  rack: Size = each(0, 1)
+  pinned.devices[0].pin = rooms.Pin { rack, bottom: each(none, 1) }
+  expect is_safe(pinned, good) == (rack == 0)
 }
 
 test "an outlet has to be free, fit the plug, and be on the right feed in the right rack" {
-  for bad in [cord(0, 0), cord(0, 2), cord(0, 3), cord(1, 1), cord(3, 0)] {
+  for bad in [cord(0, 0), cord(0, 2), cord(0, 3), cord(1, 1), cord(3, 0), cord(4, 0)] {
     expect breaks(outlets_are_sound, plan => plan.placements[1].cord_a = bad)
   }
 
   expect breaks(outlets_are_sound, plan => plan.placements[0].cord_b = none)
+}
+
+test "a device has one cord for each supply, even if it isn't in a pair" {
+  var changed = Room { ..room, pairs: [] }, plan = copy good
+  supplies: rooms.Supplies = each(0, 1, 2)
+  (has_a, has_b) = (each(false, true), each(false, true))
+  changed.devices[0].supplies = supplies
+  if not has_a { plan.placements[0].cord_a = none }
+  if not has_b { plan.placements[0].cord_b = none }
+  expect is_safe(changed, plan) == (Int(has_a) + Int(has_b) == supplies)
+}
+
+test "a cord has to be in stock, however long it is" {
+  expect breaks(everything_reaches, plan => plan.placements[0].cord_a = cord(0, 0, 2000))
+  expect breaks(everything_reaches, plan => plan.placements[0].cord_b = cord(1, 0, 2000))
 }
 
 test "one watt or one gram too many is refused" {
