@@ -4,7 +4,7 @@
 import ./measures { Millimeters, Watts }
 import ./plans { Placement, Plan }
 import ./rooms { DeviceId, Feed, RackId, Room, Spot, StripId }
-import ./safety { is_on_port, is_safe }
+import ./safety { is_on_port, is_safe, joins }
 
 spec fn fills(room: Room, plan: Plan, id: Int, rack: Int, unit: Int) -> Bool {
   spot = plan.placements[id].spot
@@ -173,6 +173,18 @@ spec fn is_long_enough(room: Room, millimeters: Int, path: Int) -> Bool {
 
 spec fn tray_height(room: Room, rack: Int) -> Int {
   room.racks[rack].height * 44_450 + room.racks[rack].rise * 1000
+}
+
+// Without this, a cable could be long enough for a route that stops short of its rack.
+pub proof fn a_route_joins_its_racks(room: Room, plan: Plan, id: Size) {
+  require is_safe(room, plan), id < room.links.size
+
+  spec from = plan.placements[room.links[id].from].spot.rack
+  spec to = plan.placements[room.links[id].to].spot.rack
+  spec route = plan.cables[id].route
+
+  claim joins(room, route, :rack(from), :rack(to))
+  claim route.is_empty() == (from == to)
 }
 
 // The ports may be at any heights, `start` and `end`, on their devices.

@@ -180,14 +180,28 @@ fn cable_reaches(room: Room, plan: Plan, link: Link, cable: Cable) -> Bool {
 }
 
 fn leads_between(room: Room, route: [TrayId], from: RackId, to: RackId) -> Bool {
+  claim if result { joins(room, route, :rack(from), :rack(to)) }
+  claim if result and from == to { route.is_empty() }
+
   if from == to { return route.is_empty() }
   var point = Point.rack(from)
-  for id in route {
+  for at, id in route {
+    invariant joins(room, route[..at], :rack(from), point)
+
     tray = room.trays.get(id) else return false
     point = tray.far_end(point) else return false
   }
 
   point == :rack(to)
+}
+
+// Whether someone could walk from `start` to `end` along these trays of the room, in this order.
+pub spec fn joins(room: Room, route: [TrayId], start: Point, end: Point) -> Bool {
+  last = route.last() else return start == end
+  tray = room.trays.get(last) else return false
+  earlier = route[..route.size - 1]
+  (tray.to == end and joins(room, earlier, start, tray.from))
+    or (tray.from == end and joins(room, earlier, start, tray.to))
 }
 
 // The greatest vertical distance between a point of one spot and a point of the other.

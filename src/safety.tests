@@ -124,5 +124,14 @@ test "a cable has to be in stock, follow real trays, and not be a millimeter sho
   expect breaks(everything_reaches, plan => plan.cables[1].route = [])
   expect breaks(everything_reaches, plan => plan.cables[1].route = [1])
   expect breaks(everything_reaches, plan => plan.cables[1].route = [0, 1])
+  expect breaks(everything_reaches, plan => plan.cables[1].route = [1, 2])
   expect breaks(everything_reaches, plan => plan.placements[0].cord_b = cord(1, 0, 500))
+}
+
+test "a cable within a rack stays out of the trays, even if it's long enough for them" {
+  expect breaks(everything_reaches, plan => plan.cables[0] = Cable {
+    ..good.cables[0],
+    route: [0, 0],
+    length: 4718,
+  })
 }
