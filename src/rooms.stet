@@ -119,6 +119,13 @@ pub fn Strip.unit_of(self, outlet: Size) -> Int {
   require outlet < @outlets.size
   claim if @from <= @to { @from <= result <= @to }
 
+  // Each outlet has an equal share of the strip, and the middle of its share is inside that unit.
+  // Heights are from the foot of the strip, and are scaled to make them whole numbers.
+  claim if @from <= @to {
+    (unit, share) = (2 * @outlets.size, 2 * (@to - @from + 1))
+    (result - @from) * unit <= outlet * share + share / 2 < (result - @from + 1) * unit
+  }
+
   @from + (2 * outlet + 1) * (@to - @from + 1) / (2 * @outlets.size)
 }
 
