@@ -1,6 +1,7 @@
 // What can be ruled out without a search: racks that don't suit a device, and rooms that can't
 // work.
 import ./measures { weight_text }
+import ./needs
 import ./rooms { Device, Feed, RackId, Room, StripId }
 
 // The strips that a device is plugged into.
@@ -23,6 +24,8 @@ pub fn Hookup.only_feed(self) -> Feed? {
 
 // The ways to power a device in a rack that's otherwise empty. There are none if it can't go there.
 pub fn hookups(room: Room, device: Device, rack: RackId) -> List<Hookup> {
+  claim if needs.is_home(room, device, rack) { not result.is_empty() }
+
   if not can_mount(room, device, rack) { return [] }
   on_a = usable_strips(room, device, rack, :a)
   on_b = usable_strips(room, device, rack, :b)
@@ -41,6 +44,8 @@ fn can_mount(room: Room, device: Device, id: RackId) -> Bool {
 }
 
 fn usable_strips(room: Room, device: Device, rack: RackId, feed: Feed) -> List<StripId> {
+  claim if needs.can_feed(room, device, rack, feed) { not result.is_empty() }
+
   room.strips_in(rack).filter(id => {
     strip = room.strips[id]
     strip.feed == feed and strip.capacity >= device.power and strip.outlets.has(device.plug)
@@ -58,6 +63,8 @@ pub fn obstacles(room: Room) -> List<Text> {
 }
 
 fn homeless_devices(room: Room) -> List<Text> {
+  claim if needs.has_homes(room) { result.is_empty() }
+
   var found = List<Text>()
   for device in room.devices {
     if not room.rack_ids().any(rack => can_mount(room, device, rack)) {
@@ -76,6 +83,8 @@ fn homeless_devices(room: Room) -> List<Text> {
 }
 
 fn clashing_pins(room: Room) -> List<Text> {
+  claim if needs.has_separate_pins(room) { result.is_empty() }
+
   var found = List<Text>()
   for id, device in room.devices {
     spot = device.fixed_spot() else continue
@@ -108,6 +117,8 @@ fn space_shortages(room: Room) -> List<Text> {
 }
 
 fn power_shortages(room: Room) -> List<Text> {
+  claim if needs.has_power(room) { result.is_empty() }
+
   var found = List<Text>()
   dual = room.devices.sum(device => if device.supplies == 2 { device.power } else { 0 })
   single = room.devices.sum(device => if device.supplies == 1 { device.power } else { 0 })
@@ -145,8 +156,16 @@ fn port_shortages(room: Room) -> List<Text> {
 }
 
 fn missing_stock(room: Room) -> List<Text> {
+  claim if needs.has_stock(room) { result.is_empty() }
+
   var connectors = Set.of(room.links.map(link => link.connector))
   for device in room.devices {
+    invariant if needs.has_stock(room) {
+      every connector: Text {
+        if connectors.has(connector) { needs.is_sold(room, connector) }
+      }
+    }
+
     if device.supplies > 0 { connectors.add(device.plug) }
   }
 

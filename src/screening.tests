@@ -29,6 +29,8 @@ test "a device that suits no rack is named" {
     == ["x has no rack that can take 1U and 51 kg"]
   expect obstacles_with(["device x {small} power=5W supplies=2 plug=C19"])
     == ["x has no rack with a C19 outlet for 5 W on each feed"]
+  expect obstacles_with(["device x {small} power=9001W supplies=1"])
+    == ["x has no rack with a C13 outlet for 9001 W on either feed"]
 }
 
 test "all the obstacles are listed at once" {
@@ -55,4 +57,24 @@ test "a load that the feeds could only carry together is refused" {
   ]
   expect obstacles_with(["device x {dual}", "device y {small} power=8001W supplies=1"])
     == ["the single-supply devices draw 8001 W, and the feeds can spare 8000 W"]
+}
+
+test "a room that's exactly at a limit isn't refused" {
+  expect obstacles_with(["device x height=4U weight=50kg power=9000W supplies=2"]) == []
+  expect obstacles_with([
+    "device x {small} power=6000W supplies=2",
+    "device y {small} power=4000W supplies=2",
+  ]) == []
+  expect obstacles_with([
+    "device x {small} power=6000W supplies=2",
+    "device y {small} power=4000W supplies=1",
+    "device z {small} power=4000W supplies=1",
+  ]) == []
+  expect obstacles_with([
+    "device x height=2U weight=1kg power=0W rack=R at=1 ports=2xsfp",
+    "device y height=2U weight=1kg power=0W rack=R at=3 ports=2xsfp",
+    "link x y type=sfp",
+    "link y x type=sfp",
+    "stock sfp 2m",
+  ]) == []
 }
