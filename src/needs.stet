@@ -1,5 +1,6 @@
 // What a room needs if it's to have any layout. Screening claims to refuse only a room that lacks
 // one of these, and they're proved here of every room that has a safe plan.
+import ./packing
 import ./plans { Plan }
 import ./rooms { Device, DeviceId, Feed, Rack, Room }
 import ./safety { is_safe }
@@ -64,6 +65,23 @@ spec fn pins_clash(one: Device, other: Device) -> Bool {
 pub proof fn separate_pins_are_needed(room: Room, plan: Plan) {
   require is_safe(room, plan)
   claim has_separate_pins(room)
+}
+
+pub spec fn has_space(room: Room) -> Bool {
+  room.devices.sum(device => device.height) <= room.racks.sum(rack => rack.height)
+    and (room.pairs.is_empty() or room.racks.size >= 2)
+}
+
+pub proof fn space_is_needed(room: Room, plan: Plan) {
+  require is_safe(room, plan)
+  claim has_space(room)
+
+  spec spots = plan.placements.map(placement => placement.spot)
+  packing.spots_fit_racks(spots, room.racks)
+  prove spots.sum(spot => spot.top - spot.bottom + 1) == room.devices.sum(device => device.height)
+  if room.pairs.first() is some(pair) {
+    prove plan.placements[pair.first].spot.rack != plan.placements[pair.second].spot.rack
+  }
 }
 
 // Each feed has to carry all the dual-supply devices, and its share of the others.

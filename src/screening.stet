@@ -102,6 +102,8 @@ fn clashing_pins(room: Room) -> List<Text> {
 }
 
 fn space_shortages(room: Room) -> List<Text> {
+  claim if needs.has_space(room) { result.is_empty() }
+
   var found = List<Text>()
   needed = room.devices.sum(device => device.height)
   available = room.racks.sum(rack => rack.height)
