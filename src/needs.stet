@@ -2,8 +2,8 @@
 // one of these, and they're proved here of every room that has a safe plan.
 import ./packing
 import ./plans { Plan }
-import ./rooms { Device, DeviceId, Feed, Rack, Room }
-import ./safety { is_safe }
+import ./rooms { Device, DeviceId, Feed, Link, Room }
+import ./safety { is_on_port, is_safe }
 
 // Each device could be mounted and powered in some rack, if it had that rack to itself.
 pub spec fn has_homes(room: Room) -> Bool {
@@ -95,6 +95,64 @@ pub spec fn has_power(room: Room) -> Bool {
 pub proof fn power_is_needed(room: Room, plan: Plan) {
   require is_safe(room, plan)
   claim has_power(room)
+}
+
+pub spec fn has_ports(room: Room) -> Bool {
+  every id, device in room.devices {
+    every connector: Text {
+      ends_at(room.links, id, connector) <= device.ports.count(port => port == connector)
+    }
+  }
+}
+
+// How many ends of these links need a port with this connector on the device.
+pub spec fn ends_at(links: [Link], device: Int, connector: Text) -> Int {
+  links.count(link => link.from == device and link.connector == connector)
+    + links.count(link => link.to == device and link.connector == connector)
+}
+
+pub proof fn ports_are_needed(room: Room, plan: Plan) {
+  require is_safe(room, plan)
+  claim has_ports(room)
+
+  prove every id, device in room.devices {
+    every connector: Text {
+      ends_at(room.links, id, connector) <= device.ports.count(port => port == connector)
+    }
+  } by {
+    ends_fit_below(room, plan, id, connector, device.ports.size)
+    prove ends_at(room.links, id, connector)
+      == ends_below(room, plan, id, connector, device.ports.size)
+  }
+}
+
+// How many of those ends the plan puts in the device's first `count` ports.
+spec fn ends_below(room: Room, plan: Plan, device: Int, connector: Text, count: Int) -> Int {
+  range_list(0, room.links.size).sum(id => {
+    (link, cable) = (room.links[id], plan.cables[id])
+    Int(link.from == device and link.connector == connector and cable.from_port < count)
+      + Int(link.to == device and link.connector == connector and cable.to_port < count)
+  })
+}
+
+// Each further port holds at most one end, and none if it has another connector.
+proof fn ends_fit_below(room: Room, plan: Plan, id: DeviceId, connector: Text, count: Int) {
+  require is_safe(room, plan), id < room.devices.size, 0 <= count <= room.devices[id].ports.size
+  decreases count
+  claim ends_below(room, plan, id, connector, count)
+    <= room.devices[id].ports[..count].count(port => port == connector)
+
+  if count > 0 {
+    spec last = count - 1
+    ends_fit_below(room, plan, id, connector, last)
+    spec holders = range_list(0, room.links.size).count(
+      link => room.links[link].connector == connector and is_on_port(room, plan, link, id, last)
+    )
+    prove holders <= 1
+    prove if room.devices[id].ports[last] != connector { holders == 0 }
+    prove ends_below(room, plan, id, connector, count)
+      == ends_below(room, plan, id, connector, last) + holders
+  }
 }
 
 pub spec fn has_stock(room: Room) -> Bool {

@@ -127,6 +127,7 @@ fn has_port(room: Room, end: (DeviceId, Size), connector: Str) -> Bool {
 spec fn ends_fit(room: Room, link: Link, cable: Cable) -> Bool {
   is_port(room, link.from, cable.from_port, link.connector)
     and is_port(room, link.to, cable.to_port, link.connector)
+    and (link.from != link.to or cable.from_port != cable.to_port)
 }
 
 spec fn is_port(room: Room, id: DeviceId, port: Size, connector: Text) -> Bool {

@@ -140,8 +140,14 @@ fn power_shortages(room: Room) -> List<Text> {
 }
 
 fn port_shortages(room: Room) -> List<Text> {
+  claim if needs.has_ports(room) { result.is_empty() }
+
   var wanted = Map<(rooms.DeviceId, Text), Int>(), found = List<Text>()
-  for link in room.links {
+  for at, link in room.links {
+    invariant every key: (rooms.DeviceId, Text) {
+      (wanted.get(key) else 0) == needs.ends_at(room.links[..at], key.0, key.1)
+    }
+
     wanted.increment((link.from, link.connector))
     wanted.increment((link.to, link.connector))
   }
