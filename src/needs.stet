@@ -5,6 +5,27 @@ import ./plans { Plan }
 import ./rooms { Device, DeviceId, Feed, Link, Room }
 import ./safety { is_on_port, is_safe }
 
+pub spec fn has_all(room: Room) -> Bool {
+  has_homes(room)
+    and has_separate_pins(room)
+    and has_space(room)
+    and has_power(room)
+    and has_ports(room)
+    and has_stock(room)
+}
+
+pub proof fn a_safe_plan_needs_all(room: Room, plan: Plan) {
+  require is_safe(room, plan)
+  claim has_all(room)
+
+  homes_are_needed(room, plan)
+  separate_pins_are_needed(room, plan)
+  space_is_needed(room, plan)
+  power_is_needed(room, plan)
+  ports_are_needed(room, plan)
+  stock_is_needed(room, plan)
+}
+
 // Each device could be mounted and powered in some rack, if it had that rack to itself.
 pub spec fn has_homes(room: Room) -> Bool {
   every device in room.devices {
@@ -29,7 +50,7 @@ pub spec fn can_feed(room: Room, device: Device, rack: Int, feed: Feed) -> Bool 
   }
 }
 
-pub proof fn homes_are_needed(room: Room, plan: Plan) {
+proof fn homes_are_needed(room: Room, plan: Plan) {
   require is_safe(room, plan)
   claim has_homes(room)
 
@@ -62,7 +83,7 @@ spec fn pins_clash(one: Device, other: Device) -> Bool {
     and second < first + one.height
 }
 
-pub proof fn separate_pins_are_needed(room: Room, plan: Plan) {
+proof fn separate_pins_are_needed(room: Room, plan: Plan) {
   require is_safe(room, plan)
   claim has_separate_pins(room)
 }
@@ -72,7 +93,7 @@ pub spec fn has_space(room: Room) -> Bool {
     and (room.pairs.is_empty() or room.racks.size >= 2)
 }
 
-pub proof fn space_is_needed(room: Room, plan: Plan) {
+proof fn space_is_needed(room: Room, plan: Plan) {
   require is_safe(room, plan)
   claim has_space(room)
 
@@ -92,7 +113,7 @@ pub spec fn has_power(room: Room) -> Bool {
     and 2 * dual + single <= room.capacity_a + room.capacity_b
 }
 
-pub proof fn power_is_needed(room: Room, plan: Plan) {
+proof fn power_is_needed(room: Room, plan: Plan) {
   require is_safe(room, plan)
   claim has_power(room)
 }
@@ -111,7 +132,7 @@ pub spec fn ends_at(links: [Link], device: Int, connector: Text) -> Int {
     + links.count(link => link.to == device and link.connector == connector)
 }
 
-pub proof fn ports_are_needed(room: Room, plan: Plan) {
+proof fn ports_are_needed(room: Room, plan: Plan) {
   require is_safe(room, plan)
   claim has_ports(room)
 
@@ -164,7 +185,7 @@ pub spec fn is_sold(room: Room, connector: Text) -> Bool {
   room.stock.get(connector) is some(lengths) and lengths.size > 0
 }
 
-pub proof fn stock_is_needed(room: Room, plan: Plan) {
+proof fn stock_is_needed(room: Room, plan: Plan) {
   require is_safe(room, plan)
   claim has_stock(room)
 }

@@ -1,6 +1,7 @@
 // Makes a plan for a room: the search proposes one, and the safety check decides.
 import ./drafts { Draft }
 import ./lengths
+import ./needs
 import ./plans { Cable, Plan }
 import ./rooms { Link, Room }
 import ./safety
@@ -14,6 +15,19 @@ pub type NoPlan =
 
 pub fn plan_room(room: Room, seed: Int = 1, effort: Effort = 1) -> Plan {
   claim if succeeds { safety.is_safe(room, result) }
+
+  // Nobody is told that a room can't work when some plan for it would pass the check.
+  claim if fails NoPlan.impossible(_) {
+    every plan: Plan {
+      if safety.is_safe(room, plan) returns passes { not passes }
+    }
+  }
+
+  prove every any_plan: Plan {
+    if safety.is_safe(room, any_plan) returns true { needs.has_all(room) }
+  } by {
+    needs.a_safe_plan_needs_all(room, any_plan)
+  }
 
   obstacles = screening.obstacles(room)
   if not obstacles.is_empty() { fail NoPlan.impossible(obstacles) }

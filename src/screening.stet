@@ -54,6 +54,8 @@ fn usable_strips(room: Room, device: Device, rack: RackId, feed: Feed) -> List<S
 
 // Reasons why no layout can exist. A room that has none may still turn out to be impossible.
 pub fn obstacles(room: Room) -> List<Text> {
+  claim if needs.has_all(room) { result.is_empty() }
+
   homeless_devices(room)
     + clashing_pins(room)
     + space_shortages(room)
