@@ -5,6 +5,7 @@ import ./planner { NoPlan }
 import ./promises  // Nothing calls these, but importing them has them proved with the program.
 import ./reader
 import ./report
+import ./safety
 import ./search { Effort }
 import ./statements { Mistake }
 
@@ -22,6 +23,16 @@ Options is cli.Cli { file as "FILE" }
 const command = "rack-layout"
 
 fn main() -> u8 {
+  // Success means that the output is the whole report of a checked plan for the room that was read.
+  // Only --help succeeds without a room.
+  claim if result == 0 {
+    not (cli.read returned _) or any reader.read_room(_) returned room {
+      any planner.plan_room(_, _, _) returned plan {
+        safety.is_safe(room, plan) and io.printed() == report.render(room, plan).bytes
+      }
+    }
+  }
+
   options = cli.read<Options>(command) catch e { return cli.report(e) }
   bytes = io.reader_or_stdin(options.file?.path()).read_all() catch e { return complain(2, "{e}") }
   text = bytes.utf8() else return complain(2, "the room file isn't UTF-8 text")
