@@ -1,3 +1,5 @@
+import ./random_rooms { file_for, random_room }
+
 const start = """
   feed A capacity=3000W
   feed B capacity=2000W
@@ -39,6 +41,18 @@ test "a room is read, whatever the order of its lines" {
   expect room.cabling == rooms.Cabling { slack_percent: 15, lead: 500 }
 }
 
+test "every limit and name in a file is read as it was written" (seed: Int) {
+  room = random_room(seed)
+  expect read_room(file_for(room)) == room
+}
+
+test "settings that are left out have the defaults that the README gives" {
+  room = read_room("{start}\nstrip P rack=R1 feed=A capacity=1W outlets=1xC13")
+  expect room.cabling == rooms.Cabling { slack_percent: 10, lead: 500 }
+  expect (room.strips[0].from, room.strips[0].to) == (1, 10)
+  expect room.devices[0].plug == "C13"
+}
+
 const panel = "device p height=2U weight=1kg"
 
 const mistakes: List<(Text, Text)> = [
@@ -56,6 +70,11 @@ const mistakes: List<(Text, Text)> = [
   ("link sw db type=rj45", "there's no device named db"),
   ("pair sw sw", "pair takes two different names"),
   ("stock rj45 3ft", "3ft: expected a length such as 1.5m"),
+  ("stock rj45", "stock takes a connector and its lengths"),
+  ("{panel} power=5W supplies=0", "supplies= is 1 or 2, or is left out along with power=0W"),
+  ("tray R1 J length=1m\njunction R1\njunction J", "R1 is both a rack and a junction"),
+  ("cabling 20%", "cabling takes only settings"),
+  ("cabling slack=20", "slack=20: expected a whole percentage such as 10%, up to 1,000,000"),
 ]
 
 test "a mistake is reported with its line" {
@@ -68,5 +87,12 @@ test "both feeds have to be declared" {
   expect read_room("feed A capacity=1W") fails Mistake {
     line: none,
     message: "add a line such as: feed B capacity=7400W",
+  }
+}
+
+test "a second cabling line can't quietly lower the slack" {
+  expect read_room("{start}\ncabling slack=20%\ncabling slack=0%") fails Mistake {
+    line: 6,
+    message: "cabling is given twice",
   }
 }
