@@ -64,7 +64,7 @@ fn add_rack(edit rng: Rng, edit room: Room) {
   }
 }
 
-// The trays join everything, and the spare ones make loops.
+// The trays join everything in a rough line, so routes can be long, and the spare ones make loops.
 fn add_trays(edit rng: Rng, edit room: Room) {
   room.junctions = List.filled_by(between(edit rng, 1, 3), id => "J{id}")
   var points = List.filled_by(room.racks.size, id => Point.rack(id))
@@ -72,7 +72,7 @@ fn add_trays(edit rng: Rng, edit room: Room) {
   rng.shuffle(edit points)
   for at in 1..points.size {
     for _ in 0..between(edit rng, 1, 2) {
-      to = one_of(edit rng, points[..at])
+      to = one_of(edit rng, points[..at].last_items(2))
       room.trays.push(Tray { from: points[at], to, length: rng.below(2000) })
     }
   }
@@ -89,7 +89,7 @@ fn add_device(edit rng: Rng, edit room: Room) {
     power: if supplies == 0 { 0 } else { rng.below(700) },
     supplies,
     plug: one_of(edit rng, plugs),
-    ports: sockets(edit rng, link_types, 5),
+    ports: sockets(edit rng, link_types, 12),
     pin: match rng.below(6) {
       0 => Pin { rack, bottom }
       1 => Pin { rack, bottom: none }
@@ -105,9 +105,15 @@ fn add_ties(edit rng: Rng, edit room: Room) {
     room.links.grow_by(between(edit rng, 1, 3), link)
   }
 
+  // The search keeps most links inside a rack, but one between a pair has to use the trays.
   for _ in 0..rng.below(room.racks.size) {
     halves = rng.sample(room.device_ids(), 2)
     room.pairs.push(Pair { first: halves[0], second: halves[1] })
+    room.links.push(Link {
+      from: halves[0],
+      to: halves[1],
+      connector: one_of(edit rng, link_types),
+    })
   }
 }
 
