@@ -37,7 +37,7 @@ test "faults between racks are found" {
     == ["the sfp cable from x to y has no trays from R1 to R3", "the pair x and z share a rack"]
   expect faults_in([0, 1, 1]) == [
     "feed A is 100 W over capacity",
-    "the sfp cable from x to y needs 0.888 m more than the longest in stock",
+    "the sfp cable from x to y needs 0.887 m more than the longest in stock",
     "the pair x and z depend on the same feed",
   ]
 }

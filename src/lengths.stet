@@ -10,31 +10,31 @@ pub fn height_of(units: Int) -> Int { (units * 4445).ceil_div(100) }
 // A cord goes to the side of the rack, and then up or down to its outlet.
 pub fn cord_needs(room: Room, spot: Spot, outlet_unit: Int) -> Int {
   units = max(spot.top, outlet_unit) - min(spot.bottom, outlet_unit) + 1
-  with_slack(room.cabling.lead + height_of(units), room.cabling.slack_percent)
+  with_slack(room.cabling.lead, units, room.cabling.slack_percent)
 }
 
 // Within a rack, a cable runs along its side. Between racks, it climbs to the trays, follows them
 // for `along_trays`, and comes down again.
 pub fn cable_needs(room: Room, from: Spot, to: Spot, along_trays: Int) -> Int {
-  between = if from.rack == to.rack {
-    height_of(max(from.top, to.top) - min(from.bottom, to.bottom) + 1)
+  (millimeters, units) = if from.rack == to.rack {
+    (0, max(from.top, to.top) - min(from.bottom, to.bottom) + 1)
   } else {
-    climb(room, from) + along_trays + climb(room, to)
+    rises = room.racks[from.rack].rise + room.racks[to.rack].rise
+    (rises + along_trays, units_to_top(room, from) + units_to_top(room, to))
   }
 
-  with_slack(2 * room.cabling.lead + between, room.cabling.slack_percent)
+  with_slack(2 * room.cabling.lead + millimeters, units, room.cabling.slack_percent)
 }
 
-fn climb(room: Room, spot: Spot) -> Int {
-  rack = room.racks[spot.rack]
-  height_of(rack.height - spot.bottom + 1) + rack.rise
-}
+fn units_to_top(room: Room, spot: Spot) -> Int { room.racks[spot.rack].height - spot.bottom + 1 }
 
-fn with_slack(path: Int, percent: Count) -> Int {
-  // Rounding never eats into the slack, and adds less than a millimeter.
-  claim 0 <= result * 100 - path * (100 + percent) < 100
+// The path is some millimeters and some rack units, which aren't a whole number of millimeters.
+fn with_slack(millimeters: Int, units: Int, percent: Count) -> Int {
+  // Rounding never eats into the slack, and adds less than a millimeter to the exact length.
+  claim 0 <= result * 10_000 - (millimeters * 100 + units * 4445) * (100 + percent) < 10_000
 
-  (path * (100 + percent)).ceil_div(100)
+  scale = 100 + percent
+  (millimeters * scale + height_of(units * scale)).ceil_div(100)
 }
 
 pub fn shortest_in_stock(stock: [Millimeters], needed: Int) -> Millimeters? {

@@ -32,7 +32,7 @@ test "a room that can't work prints no plan, and exits with 1" with scenarios {
       exit_code: 1,
       stderr: """
         rack-layout: no layout was found. In the closest attempt:
-          - the sas cable from backup to tape needs 0.346 m more than the longest in stock
+          - the sas cable from backup to tape needs 0.345 m more than the longest in stock
         Ease one of those limits, or search for longer with --effort.
 
         """,

@@ -109,6 +109,20 @@ test "a device is lifted just far enough for its cable to reach" {
   expect plan.bottoms() == [42, 1, 25]
 }
 
+// Heights used to be rounded up before the slack was added, and then again after it.
+test "a cable that reaches by less than a millimeter is long enough" {
+  room = [
+    "rack R height=3U rise=0m",
+    passive("x", 2, 9),
+    passive("y", 1, 9),
+    "link x y type=sfp",
+  ].join("\n")
+
+  // Two leads and three units are 1133.35 mm, and with slack 1246.685 mm.
+  expect plan_for([room, "stock sfp 1.247m"]).cables[0].length == 1247
+  expect plan_for([room, "stock sfp 1.246m"]) fails :not_found(_)
+}
+
 test "single-supply devices are balanced between the feeds" {
   servers = [400, 300, 200, 100].map(watts => server("s{watts}", watts, 1) + " rack=R1")
   room = room_with("{two_racks}\n{servers.join("\n")}")
