@@ -9,7 +9,7 @@ pub fn height_of(units: Int) -> Int { (units * 4445).ceil_div(100) }
 
 // A cord goes to the side of the rack, and then up or down to its outlet.
 pub fn cord_needs(room: Room, spot: Spot, outlet_unit: Int) -> Int {
-  units = max(spot.top, outlet_unit) - min(spot.bottom, outlet_unit) + 1
+  units = max(spot.top - outlet_unit, outlet_unit - spot.bottom) + 1
   with_slack(room.cabling.lead, units, room.cabling.slack_percent)
 }
 

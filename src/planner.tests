@@ -123,6 +123,19 @@ test "a cable that reaches by less than a millimeter is long enough" {
   expect plan_for([room, "stock sfp 1.246m"]) fails :not_found(_)
 }
 
+// Its cord used to be measured over its whole height, wherever the outlet was.
+test "a tall device reaches an outlet that's level with its middle" {
+  plan = plan_for([
+    "rack R height=10U rise=0m",
+    "strip P rack=R feed=A capacity=900W outlets=10xC13",
+    "device chassis height=10U weight=90kg power=900W supplies=1",
+    "stock C13 {each("0.844m", "1m")}",
+  ])
+
+  // A lead and six units are 766.7 mm, and with slack 843.37 mm.
+  expect plan.placements[0].cord_a?.outlet == 4
+}
+
 test "single-supply devices are balanced between the feeds" {
   servers = [400, 300, 200, 100].map(watts => server("s{watts}", watts, 1) + " rack=R1")
   room = room_with("{two_racks}\n{servers.join("\n")}")

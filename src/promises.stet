@@ -1,6 +1,7 @@
 // What passing the safety check means for the people who use the room. Each promise is worded as a
 // harm that can't happen, and not as the check words it, so that a slip in the check breaks a
 // proof.
+import ./lengths
 import ./measures { Millimeters, Watts }
 import ./plans { Placement, Plan }
 import ./rooms { DeviceId, Feed, RackId, Room, Spot, StripId }
@@ -78,7 +79,7 @@ pub proof fn a_cable_can_be_bought_and_plugged_in(room: Room, plan: Plan, id: Si
 }
 
 spec fn is_on_sale(room: Room, connector: Text, length: Millimeters) -> Bool {
-  room.stock.get(connector) is some(lengths) and lengths.has(length)
+  room.stock.get(connector) is some(stock) and stock.has(length)
 }
 
 spec fn has_socket(sockets: [Text], at: Int, connector: Text) -> Bool {
@@ -224,5 +225,25 @@ pub proof fn no_cord_falls_short(
     if (unit - 1) * 44_450 <= outlet <= unit * 44_450 {
       is_long_enough(room, cord.length, room.cabling.lead * 1000 + (inlet - outlet).abs())
     }
+  }
+}
+
+// The planner measures for itself. If it asked for more than the check does, it would buy longer
+// cables than it had to, and give up on rooms that have a layout.
+pub proof fn no_cable_is_overmeasured(room: Room, plan: Plan, id: Size, along_trays: Int) {
+  require is_safe(room, plan), id < room.links.size
+  require along_trays == plan.cables[id].route.sum(tray => room.trays[tray].length)
+
+  spec from = plan.placements[room.links[id].from].spot
+  spec to = plan.placements[room.links[id].to].spot
+
+  claim lengths.cable_needs(room, from, to, along_trays) <= plan.cables[id].length
+}
+
+pub proof fn no_cord_is_overmeasured(room: Room, plan: Plan, id: DeviceId, feed: Feed) {
+  require is_safe(room, plan), id < room.devices.size
+  claim if plan.placements[id].cord(feed) is some(cord) {
+    unit = room.strips[cord.strip].unit_of(cord.outlet)
+    lengths.cord_needs(room, plan.placements[id].spot, unit) <= cord.length
   }
 }

@@ -34,7 +34,7 @@ pub fn assign_outlets(room: Room, spots: [Spot], outlets: [Outlet], longest: Int
   for at, spot in reverse spots {
     var pick = picks[at] else continue
     while pick + 1 < end
-        and outlets[pick].unit < spot.bottom
+        and is_below_middle(spot, outlets[pick])
         and needs(room, spot, outlets[pick + 1]) <= needs(room, spot, outlets[pick]) {
       pick += 1
     }
@@ -47,7 +47,12 @@ pub fn assign_outlets(room: Room, spots: [Spot], outlets: [Outlet], longest: Int
 }
 
 fn is_too_low(room: Room, spot: Spot, outlet: Outlet, longest: Int) -> Bool {
-  outlet.unit < spot.bottom and needs(room, spot, outlet) > longest
+  is_below_middle(spot, outlet) and needs(room, spot, outlet) > longest
+}
+
+// The inlet may be at any height on a device, so the nearest outlet is level with its middle.
+fn is_below_middle(spot: Spot, outlet: Outlet) -> Bool {
+  outlet.unit < (spot.bottom + spot.top) / 2
 }
 
 fn needs(room: Room, spot: Spot, outlet: Outlet) -> Int {

@@ -2,11 +2,14 @@ import ./rooms { Cabling }
 import ./samples { room_with }
 
 // With no lead or slack, a cord of 134 mm reaches two units up or down from a 1U device.
-fn assigned(device_units: [Int], outlet_units: [Int]) -> List<Size?> {
+fn assigned_to(spots: [Spot], outlet_units: [Int]) -> List<Size?> {
   room = Room { cabling: Cabling { slack_percent: 0, lead: 0 } }
-  spots = device_units.map(unit => Spot { rack: 0, bottom: unit, top: unit })
   outlets = List.filled_by(outlet_units.size, index => Outlet { index, unit: outlet_units[index] })
   assign_outlets(room, spots, outlets, 134)
+}
+
+fn assigned(device_units: [Int], outlet_units: [Int]) -> List<Size?> {
+  assigned_to(device_units.map(unit => Spot { rack: 0, bottom: unit, top: unit }), outlet_units)
 }
 
 test "each device gets the nearest outlet that the others can spare" {
@@ -40,6 +43,35 @@ test "every device gets an outlet whenever there's a way" (
     == can_match(devices, outlets)
   for at, pick in picks {
     if pick is some(index) { expect (outlets[index] - devices[at]).abs() <= 2 }
+  }
+}
+
+type Height = Int where 1 <= it <= 6
+type FewHeights = List<Height> where it.size <= 3
+
+// With that cord, the outlet has to be within two units of both ends of the device.
+fn reaches(spot: Spot, unit: Int) -> Bool { spot.top - 2 <= unit <= spot.bottom + 2 }
+
+fn can_plug_in(spots: [Spot], units: [Int]) -> Bool {
+  spot = spots.first() else return true
+  any at, unit in units {
+    reaches(spot, unit) and can_plug_in(spots[1..], units[..at] + units[at + 1..])
+  }
+}
+
+test "tall devices get outlets too, whenever there's a way" (
+  heights: FewHeights,
+  levels: FewUnits,
+) {
+  spots = List.filled_by(heights.size, at => {
+    Spot { rack: 0, bottom: heights[..at].sum() + 1, top: heights[..at + 1].sum() }
+  })
+
+  units = levels.map(unit => Int(unit)).sorted()
+  picks = assigned_to(spots, units)
+  expect (Set.of(picks.filter_map(pick => pick)).size == spots.size) == can_plug_in(spots, units)
+  for at, pick in picks {
+    if pick is some(index) { expect reaches(spots[at], units[index]) }
   }
 }
 
