@@ -2,7 +2,9 @@
 // random rooms, with a tape measure and a map of their own.
 import ./planner
 import ./plans { Plan }
+import ./printouts
 import ./random_rooms { random_room }
+import ./report
 import ./rooms { Point, Room, Spot }
 
 // In micrometers above the bottom of the rack.
@@ -56,4 +58,71 @@ test "no shorter cable or cord in stock would have reached" (seed: Int) {
       expect cord.length == shortest_from(room, room.devices[id].plug, minimum)
     }
   }
+}
+
+// Tries every way that passes no point twice.
+fn shortest_way(room: Room, from: Point, to: Point, passed: [Point]) -> Int? {
+  if from == to { return 0 }
+  if passed.has(from) { return none }
+  ways = room.trays.filter(tray => tray.from == from or tray.to == from).filter_map(tray => {
+    next = if tray.from == from { tray.to } else { tray.from }
+    shortest_way(room, next, to, passed + [from]).map(rest => tray.length + rest)
+  })
+
+  ways.min()
+}
+
+test "each cable takes the shortest route, and the lowest free ports" (seed: Int) {
+  room = random_room(seed)
+  plan = planner.plan_room(room) catch _ { return }
+  var free = room.devices.map(device => device.ports)
+  for id, link in room.links {
+    cable = plan.cables[id]
+    (from, to) = (plan.placements[link.from].spot.rack, plan.placements[link.to].spot.rack)
+    expect shortest_way(room, :rack(from), :rack(to), [])
+      == cable.route.sum(tray => room.trays[tray].length)
+    for (device, port) in [(link.from, cable.from_port), (link.to, cable.to_port)] {
+      expect free[device].find(link.connector) == port
+      free[device][port] = "taken"
+    }
+  }
+}
+
+// Whether some device that's free to move could slide down, or stands above a lighter one.
+fn is_top_heavy(room: Room, plan: Plan, rack: Int) -> Bool {
+  ids = room.device_ids().filter(id => plan.placements[id].spot.rack == rack)
+  pinned = ids.filter(id => room.devices[id].pin?.bottom is not none)
+  obstacles = pinned.map(id => plan.placements[id].spot)
+  var floor = 1, weight_below = Int.max_value()
+  for id in ids.sorted_by(each => plan.placements[each].spot.bottom) {
+    if pinned.has(id) { continue }
+    (spot, height) = (plan.placements[id].spot, room.devices[id].height)
+    if room.devices[id].weight > weight_below { return true }
+    for lower in floor..spot.bottom {
+      if obstacles.all(other => other.top < lower or lower + height <= other.bottom) { return true }
+    }
+
+    floor = spot.top + 1
+    weight_below = room.devices[id].weight
+  }
+
+  false
+}
+
+test "a rack has a note exactly if it isn't filled from the bottom, heaviest first" {
+  set_time_limit(120s)
+  var noted = 0, total = 0
+  for seed in 0..100 {
+    room = random_room(seed)
+    plan = planner.plan_room(room) catch _ { continue }
+    names = room.rack_ids()
+      .filter(rack => is_top_heavy(room, plan, rack))
+      .map(rack => room.racks[rack].name)
+    expect printouts.read_printout(report.render(room, plan)).noted_racks == names
+    noted += names.size
+    total += room.racks.size
+  }
+
+  // It happens, but it's the exception.
+  expect 0 < noted <= total / 10
 }
