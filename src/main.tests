@@ -16,6 +16,23 @@ test "the same room gives the same plan, from a file or from standard input" wit
   })
 }
 
+test "another seed can give another plan" with scenarios {
+  with_tool(() => {
+    input = """
+      feed A capacity=1W
+      feed B capacity=1W
+      rack R height=1U rise=0m
+      strip PA rack=R feed=A capacity=1W outlets=1xC13
+      strip PB rack=R feed=B capacity=1W outlets=1xC13
+      device x height=1U weight=1kg power=1W supplies=1
+      stock C13 1m
+      """
+    runs = List.filled_by(8, seed => run_command("--seed {seed}", input: input))
+    expect runs.all(run => run.exit_code == 0)
+    expect Set.of(runs.map(run => run.stdout)).size == 2
+  })
+}
+
 test "a room that can't work prints no plan, and exits with 1" with scenarios {
   with_tool(() => {
     expect run_command("", input: office.replace("B capacity=7400W", "B capacity=5000W"))

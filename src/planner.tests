@@ -123,6 +123,23 @@ test "a cable that reaches by less than a millimeter is long enough" {
   expect plan_for([room, "stock sfp 1.246m"]) fails :not_found(_)
 }
 
+// The planner would crash if the check were stricter than its own measuring.
+test "a cable or a cord that's exactly as long as its path and slack passes the check" {
+  plan = plan_for([
+    "rack R height=20U rise=0m",
+    "strip P rack=R feed=A capacity=900W outlets=1xC13 from=20",
+    server("x", 900, 1) + " rack=R at=1",
+    passive("y", 1, 9, "rack=R at=20"),
+    "link x y type=sfp",
+    "cabling slack=100%",
+    "stock C13 2.778m",
+    "stock sfp 3.778m",
+  ])
+
+  // Twenty units are exactly 889 mm.
+  expect plan.placements[0].cord_a?.length == 2778 and plan.cables[0].length == 3778
+}
+
 // Its cord used to be measured over its whole height, wherever the outlet was.
 test "a tall device reaches an outlet that's level with its middle" {
   plan = plan_for([
