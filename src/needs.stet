@@ -58,7 +58,7 @@ proof fn homes_are_needed(room: Room, plan: Plan) {
     is_home(room, device, plan.placements[id].spot.rack)
   } by {
     a_cord_can_feed(room, plan, id, :a)
-    a_cord_can_feed(room, plan, id, :b)
+    a_cord_can_feed(room, plan, id, :b)  // Each supply has a cord to one feed or the other.
   }
 }
 
@@ -99,10 +99,6 @@ proof fn space_is_needed(room: Room, plan: Plan) {
 
   spec spots = plan.placements.map(placement => placement.spot)
   packing.spots_fit_racks(spots, room.racks)
-  prove spots.sum(spot => spot.top - spot.bottom + 1) == room.devices.sum(device => device.height)
-  if room.pairs.first() is some(pair) {
-    prove plan.placements[pair.first].spot.rack != plan.placements[pair.second].spot.rack
-  }
 }
 
 // Each feed has to carry all the dual-supply devices, and its share of the others.

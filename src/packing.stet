@@ -28,7 +28,7 @@ proof fn spots_fit_below(spots: [Spot], racks: [Rack], rack: Int, unit: Int) {
   if unit > 0 {
     spots_fit_below(spots, racks, rack, unit - 1)
     spec holders = spots.count(spot => spot.rack == rack and spot.bottom <= unit <= spot.top)
-    prove holders <= 1
+    prove holders <= 1  // Two would overlap.
     prove spots.sum(spot => filled(spot, rack, unit))
       == spots.sum(spot => filled(spot, rack, unit - 1)) + holders
   }
