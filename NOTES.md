@@ -7,12 +7,14 @@
 - **Do trays fill up?** No. The spec gives them no capacity, so each cable takes the shortest route.
 
 ## Rules that must always hold
-1. Every device has its own space inside a rack, and no rack carries more than it's rated for.
-2. No outlet or port is used twice, and every plug fits its socket.
+1. Every device has its own space inside a rack, where it was pinned if it was, and no rack carries more than it's rated for.
+2. No outlet or port is used twice, every supply has a cord, and every plug fits its socket.
 3. Whichever feed fails, every dual-supply device stays on, and no feed or power strip is overloaded.
 4. Every cable and cord is a stock length that covers its real path, slack included.
 5. Losing one rack or one feed never takes out both halves of a redundant pair.
 6. The shopping list has exactly the cables and cords that the plan uses.
+7. The printed text says just what the checked plan does.
+8. "No layout is possible" is only said of a room that has none. A limit that's met exactly is kept.
 
 ## Other rules that a user would notice
 - A rack is filled from the bottom, heaviest first, around any pinned devices. That only gives way when the search finds no other way to fit and reach, and then the plan has a note.
@@ -20,6 +22,7 @@
 - In choosing racks, raising 10 kg by a meter counts as much as a meter of network cable.
 - Where nothing else decides, strips are loaded in proportion to their capacities.
 - A device is only plugged into strips in its own rack. Strips take no rack units, and their outlets are evenly spaced and numbered from 1 at the bottom.
+- A socket may be at any height on its device, so a path is measured to the device's far edge. The path and its slack are rounded up to a millimeter once, at the end, and the shortest stock length that covers them is bought.
 - Links take each device's lowest free ports of their connector, in the order of the file. A repeated `link` line adds cables, and a repeated `stock` line adds lengths.
 - Trays are overhead, and a route may pass over other racks without dropping into them.
 - No number in a room file may exceed 1,000,000. Lengths are exact to the millimeter and weights to the gram, and anything finer is refused.

@@ -55,26 +55,44 @@ the height to its outlet. Slack is added to the whole path.
 ## What you can rely on
 
 **Checked on every run.** The layout comes from a search that isn't proved. A separate check
-(src/safety.stet) then goes over it, and it's proved that only a plan that passed is made into a
-report. It's also proved (src/promises.stet) that in any plan that passes:
+(src/safety.stet) then goes over it, and the program stops if it fails. It's proved that a run that
+plans a room and exits with 0 has printed the whole report of a plan that passed, and nothing else.
 
-- No rack unit holds two devices, no outlet two cords and no port two cables, and no device sticks
-  out of its rack.
-- Every dual-supply device is wired to both feeds.
+**Proved of every plan that passes** (src/promises.stet):
+
+- No rack unit holds two devices, no outlet two cords and no port two cables.
+- No device sticks out of its rack, no rack is over its `max-weight=`, and a pinned device is in its
+  `rack=` and at its `at=`.
+- Every supply has one cord, to a strip in the device's own rack, and every dual-supply device is
+  wired to both feeds.
+- Every cord and cable is a stock length, and goes into sockets that exist and have its connector.
 - No feed or strip is overloaded, however devices share their load or fall back, as long as none
   draws more than its `power=`.
-- Each cable covers its path along the trays of its route, and each cord its path to its outlet,
-  with slack, at whatever height on a device the socket is.
+- A cable between racks follows an unbroken run of trays from one to the other, and a cable within
+  a rack uses no tray.
+- Each cable covers its path along that route, and each cord its path to its outlet, with slack, at
+  whatever height on a device the socket is. An outlet is taken to be in the middle of its equal
+  share of the strip.
 - A pair's halves are in different racks, and if both are powered, one outlives either feed.
 
-The same check covers racks' weight limits, pins, that plugs and cables fit their sockets, that a
-single-supply device is plugged in, that routes are unbroken and that lengths are in stock. Those
-parts of it are only tested.
+**Also proved:**
 
-**Proved.** The stock length that's picked for a needed length is the shortest that covers it. The
-shopping list's quantities are exactly those of the plan's cables and cords.
+- The planner only decides that "no layout is possible" if no plan at all would pass the check
+  (src/needs.stet). The reasons that it lists are only tested, and so is that the check asks for no
+  more than the rules above.
+- For a given route or outlet, the planner never asks for more length than the check does. The stock
+  length that's picked for a needed length is the shortest that covers it.
+- The quantities that are worked out for the shopping list are exactly those of the plan's cables
+  and cords.
 
-**Only tested.** Reading the file, the printed text, which unit an outlet is level with, and how
-good the layout is. The search finds a plan for each tiny room that's tested if trying every layout
-finds one. In a larger room with only a few percent to spare, it can miss one. So "no layout is
-possible" is certain, while "no layout was found" is worth another `--seed` or more `--effort`.
+**Only tested.** The proofs start after the file has been read, and stop before a plan becomes text.
+They don't rule out a crash.
+
+- Reading the file: random rooms are written out, and have to be read back the same.
+- The printed text: the units, outlets, ports, routes, lengths, watts and counts are read back from
+  the reports of random rooms, and compared with their plans (src/read_back.tests).
+- That routes are the shortest, that ports are the lowest free ones, that nothing shorter in stock
+  would have reached, and how good the layout is.
+- That a layout is found. The search finds a plan for each tiny room that's tested if trying every
+  layout finds one. In a larger room with only a few percent to spare, it can miss one. So "no
+  layout was found" is worth another `--seed` or more `--effort`.
