@@ -14,7 +14,7 @@
 5. Losing one rack or one feed never takes out both halves of a redundant pair.
 6. The shopping list has exactly the cables and cords that the plan uses.
 7. The printed text says just what the checked plan does.
-8. "No layout is possible" is only said of a room that has none. A limit that's met exactly is kept.
+8. "No layout is possible" is only said of a room that has none. Meeting a limit exactly is allowed.
 
 ## Other rules that a user would notice
 - A rack is filled from the bottom, heaviest first, around any pinned devices. That only gives way when the search finds no other way to fit and reach, and then the plan has a note.
