@@ -109,6 +109,20 @@ test "a device is lifted just far enough for its cable to reach" {
   expect plan.bottoms() == [42, 1, 25]
 }
 
+test "a heavy device stays down when the one above it has to be lifted" {
+  plan = plan_for([
+    "rack R height=24U rise=0m",
+    passive("switch", 1, 5, "rack=R at=24"),
+    passive("chassis", 10, 90),
+    passive("server", 2, 30),
+    "link server switch type=sfp",
+    "stock sfp 1.7m",
+  ])
+
+  // Two leads and 12 units are 1.53 m, and with slack 1.69 m.
+  expect plan.bottoms() == [24, 1, 13]
+}
+
 // Heights used to be rounded up before the slack was added, and then again after it.
 test "a cable that reaches by less than a millimeter is long enough" {
   room = [
