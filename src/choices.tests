@@ -3,9 +3,10 @@
 import ./planner
 import ./plans { Plan }
 import ./printouts
-import ./random_rooms { random_room }
+import ./random_rooms { random_room, room_with_high_switches }
 import ./report
-import ./rooms { Point, Room, Spot }
+import ./rooms { DeviceId, Point, Room, Spot }
+import ./safety
 
 // In micrometers above the bottom of the rack.
 fn edges(spot: Spot) -> [Int; 2] { [(spot.bottom - 1) * 44_450, spot.top * 44_450] }
@@ -125,4 +126,62 @@ test "a rack has a note exactly if it isn't filled from the bottom, heaviest fir
 
   // It happens, but it's the exception.
   expect 0 < noted <= total / 10
+}
+
+// The same ports and outlets, with the longest cables and cords that are sold.
+fn with_longest_stock(room: Room, take plan: Plan) -> Plan {
+  for id, link in room.links {
+    plan.cables[id].length = room.longest_in_stock(link.connector)
+  }
+
+  for id, device in room.devices {
+    edit placement = plan.placements[id]
+    if edit placement.cord_a is some(cord) { cord.length = room.longest_in_stock(device.plug) }
+    if edit placement.cord_b is some(cord) { cord.length = room.longest_in_stock(device.plug) }
+  }
+
+  plan
+}
+
+fn is_safe_at(room: Room, take plan: Plan, bottoms: [(DeviceId, Int)]) -> Bool {
+  for (id, bottom) in bottoms {
+    plan.placements[id].spot = room.devices[id].spot_at(plan.placements[id].spot.rack, bottom)
+  }
+
+  safety.is_safe(room, with_longest_stock(room, plan))
+}
+
+// Tries every unit down to the first device that's as heavy, and trading places with a lighter one
+// that it stands on. Pinned devices are only obstacles.
+fn could_be_lower(room: Room, plan: Plan, id: DeviceId) -> Bool {
+  (device, spot) = (room.devices[id], plan.placements[id].spot)
+  var floor = 1
+  for other in plan.devices_in(room, spot.rack) {
+    below = plan.placements[other].spot
+    if below.top >= spot.bottom or room.devices[other].pin?.bottom is not none { continue }
+    if room.devices[other].weight >= device.weight {
+      floor = max(floor, below.top + 1)
+    } else if below.top + 1 == spot.bottom
+        and is_safe_at(room, plan, [(id, below.bottom), (other, below.bottom + device.height)]) {
+      return true
+    }
+  }
+
+  any bottom in floor..spot.bottom { is_safe_at(room, plan, [(id, bottom)]) }
+}
+
+test "no device is left high if it could simply be mounted lower" (seed: Int) {
+  for room in [random_room(seed), room_with_high_switches(seed)] {
+    plan = planner.plan_room(room) catch _ { continue }
+    expect room.device_ids().filter(id => could_be_lower(room, plan, id)) == []
+  }
+}
+
+test "most rooms with high switches have a plan, with a device that had to be lifted" {
+  lifted = List.filled_by(20, seed => room_with_high_switches(seed)).count(room => {
+    plan = planner.plan_room(room) catch _ { return false }
+    room.rack_ids().any(rack => is_top_heavy(room, plan, rack))
+  })
+
+  expect lifted > 10
 }

@@ -3,6 +3,7 @@
 import random { Rng }
 import ./rooms { Cabling, Device, Feed, Link, Pair, Pin, Point, Rack, Room, Strip, Tray }
 import ./measures
+import ./samples
 
 const plugs: List<Text> = ["C13", "C13", "C19"]
 
@@ -26,6 +27,29 @@ pub fn random_room(seed: Int) -> Room {
   }
 
   room
+}
+
+// Each rack has a switch at its top, and their cables are too short to reach the floor.
+pub fn room_with_high_switches(seed: Int) -> Room {
+  var rng = random.new(seed), lines: List<Text> = ["stock C13 1.2m"]
+  lines.push("stock dac {meters(between(edit rng, 1500, 2100))}")
+  for rack in 0..between(edit rng, 1, 2) {
+    panel = "height=1U weight=5kg power=0W rack=R{rack}"
+    lines += [
+      "rack R{rack} height=30U rise=0m",
+      "strip P{rack} rack=R{rack} feed=A capacity=900W outlets=8xC13",
+      "device switch{rack} {panel} at=30 ports=8xdac",
+      "device shelf{rack} {panel} at={between(edit rng, 1, 29)}",
+    ]
+
+    for at in 0..between(edit rng, 2, 6) {
+      size = "height={between(edit rng, 1, 5)}U weight={10 * between(edit rng, 1, 9)}kg"
+      lines.push("device d{rack}{at} {size} power=50W supplies=1 ports=1xdac")
+      if rng.chance(0.5) { lines.push("link d{rack}{at} switch{rack} type=dac") }
+    }
+  }
+
+  samples.room_with(lines.join("\n"))
 }
 
 fn between(edit rng: Rng, low: Int, high: Int) -> Int { low + rng.below(high - low + 1) }
