@@ -17,7 +17,7 @@
 8. "No layout is possible" is only said of a room that has none. Meeting a limit exactly is allowed.
 
 ## Other rules that a user would notice
-- A rack is filled from the bottom, heaviest first, around any pinned devices. That only gives way when the search finds no other way to fit and reach, and then the plan has a note.
+- A rack is filled from the bottom, heaviest first, around any pinned devices. That only gives way when the search finds no other way to fit and reach, and then the plan has a note. Even then, a device moves down into free units, or under a lighter one that it stands on, as far as every cable and cord allows. It never goes below a heavier one to do so.
 - So a switch isn't put at the top of its rack unless it's pinned there, or its cables need it.
 - In choosing racks, raising 10 kg by a meter counts as much as a meter of network cable.
 - Where nothing else decides, strips are loaded in proportion to their capacities.

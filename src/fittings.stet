@@ -126,8 +126,8 @@ fn Fitting.check_load(edit self, room: Room, choices: [Choice], id: StripId) {
   if load > 0 { @score.imbalance += load * (load * 1000 / strip.capacity) }
 }
 
-// In grams: how much each device outweighs those below it, and its weight for each unit that it's
-// lifted. It's 0 exactly when the devices stand on each other, heaviest first.
+// In grams: how much each device outweighs those below it, and if it's in a lifted stack, its
+// weight for each unit below that stack. It's only 0 if they stand on each other, heaviest first.
 fn disorder(room: Room, choices: [Choice], loose: [DeviceId]) -> Int {
   weights = loose.map(id => room.devices[id].weight)
   var total = 0, lift = 0

@@ -1,6 +1,7 @@
 // Looks for a good layout by simulated annealing, one goal at a time. Nothing here is trusted,
 // since the planner checks the result.
 import ./drafts { Change, Draft }
+import ./lowering
 import ./measures
 import ./moves { Move, Mover, pick }
 import ./rooms { Room }
@@ -67,6 +68,7 @@ pub fn best_draft(room: Room, seed: Int, effort: Effort) -> Draft {
     try_moves(edit draft, edit mover, all_moves, (before, after) => after < before)
   }
 
+  lowering.lower_devices(edit draft)
   draft
 }
 
