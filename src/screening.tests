@@ -33,6 +33,16 @@ test "a device that suits no rack is named" {
     == ["x has no rack with a C13 outlet for 9001 W on either feed"]
 }
 
+test "a device that's kept from a suitable rack isn't told that there's none" {
+  frail = "rack S height=9U rise=0m max-weight=1kg"
+  expect obstacles_with([frail, "device x height=1U weight=2kg power=0W rack=S"])
+    == ["x is pinned to S, which can't take 1U and 2 kg"]
+  expect obstacles_with([frail, "device x {small} power=5W supplies=2 rack=S"])
+    == ["x is pinned to S, which needs a C13 outlet for 5 W on each feed"]
+  expect obstacles_with([frail, "device x height=5U weight=1kg power=5W supplies=1"])
+    == ["x fits no rack that has a C13 outlet for 5 W on either feed"]
+}
+
 test "all the obstacles are listed at once" {
   expect obstacles_with([
     "device x height=3U weight=1kg power=0W rack=R at=1 ports=2xsfp",
