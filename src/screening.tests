@@ -43,6 +43,27 @@ test "a device that's kept from a suitable rack isn't told that there's none" {
     == ["x fits no rack that has a C13 outlet for 5 W on either feed"]
 }
 
+test "a reason still holds when a limit that it doesn't mention is taken away" {
+  var lines = List<Text>()
+  for rack in ["R", "S"] {
+    lines.push("rack {rack} height=1U rise=0m max-weight={each(0, 1)}kg")
+    lines.push("strip A{rack} rack={rack} feed=A capacity={each(0, 5)}W outlets=1xC13")
+    lines.push("strip B{rack} rack={rack} feed=B capacity=5W outlets=1x{each("C13", "C19")}")
+  }
+
+  lines.push("device x {small} power=5W supplies={each(1, 2)} {each("", "rack=S")}")
+  var room = room_with(lines.join("\n"))
+  reasons = homeless_devices(room)
+  reason = reasons.first() else return
+  if not reason.contains("pinned to S") { room.devices[0].pin = none }
+  if not reason.contains("outlet") { room.devices[0].supplies = 0 }
+  if not reason.contains("kg") and not reason.contains("fits") {
+    for edit rack in room.racks { rack.max_weight = none }
+  }
+
+  expect not homeless_devices(room).is_empty()
+}
+
 test "all the obstacles are listed at once" {
   expect obstacles_with([
     "device x height=3U weight=1kg power=0W rack=R at=1 ports=2xsfp",
