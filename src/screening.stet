@@ -69,19 +69,25 @@ fn homeless_devices(room: Room) -> List<Text> {
 
   var found = List<Text>()
   for device in room.devices {
-    if not room.rack_ids().any(rack => can_mount(room, device, rack)) {
-      found.push(
-        "{device.name} has no rack that can take {device.height}U and {weight_text(device.weight)}"
-      )
-    } else if room.rack_ids().all(rack => hookups(room, device, rack).is_empty()) {
-      feeds = if device.supplies == 2 { "each feed" } else { "either feed" }
-      found.push(
-        "{device.name} has no rack with a {device.plug} outlet for {device.power} W on {feeds}"
-      )
+    if room.rack_ids().all(rack => hookups(room, device, rack).is_empty()) {
+      found.push("{device.name} {why_homeless(room, device)}")
     }
   }
 
   found
+}
+
+fn why_homeless(room: Room, device: Device) -> Text {
+  size = "{device.height}U and {weight_text(device.weight)}"
+  feeds = if device.supplies == 2 { "each feed" } else { "either feed" }
+  outlet = "a {device.plug} outlet for {device.power} W on {feeds}"
+  fits = room.rack_ids().any(rack => can_mount(room, device, rack))
+  match (device.pin, fits) {
+    (none, false) => "has no rack that can take {size}"
+    (none, true) => "fits no rack that has {outlet}"
+    (some(pin), false) => "is pinned to {room.racks[pin.rack].name}, which can't take {size}"
+    (some(pin), true) => "is pinned to {room.racks[pin.rack].name}, which needs {outlet}"
+  }
 }
 
 fn clashing_pins(room: Room) -> List<Text> {

@@ -28,9 +28,9 @@ test "a device that suits no rack is named" {
   expect obstacles_with(["device x height=1U weight=51kg power=0W"])
     == ["x has no rack that can take 1U and 51 kg"]
   expect obstacles_with(["device x {small} power=5W supplies=2 plug=C19"])
-    == ["x has no rack with a C19 outlet for 5 W on each feed"]
+    == ["x fits no rack that has a C19 outlet for 5 W on each feed"]
   expect obstacles_with(["device x {small} power=9001W supplies=1"])
-    == ["x has no rack with a C13 outlet for 9001 W on either feed"]
+    == ["x fits no rack that has a C13 outlet for 9001 W on either feed"]
 }
 
 test "a device that's kept from a suitable rack isn't told that there's none" {
