@@ -23,3 +23,10 @@ test "a malformed line is refused" {
   expect parse("rack R rise=1m rise=2m") fails Mistake { message: "rise= is given twice", .. }
   expect parse("rack R\u{1b}[2J") fails Mistake { line: 1, .. }
 }
+
+test "a comment that ends with a lone CR doesn't swallow the next line" {
+  expect parse("pair a b\n# databases\rpair db-1 db-2") fails Mistake {
+    line: 2,
+    message: "there's a line break in this line that isn't LF or CR LF",
+  }
+}
