@@ -30,3 +30,15 @@ test "a comment that ends with a lone CR doesn't swallow the next line" {
     message: "there's a line break in this line that isn't LF or CR LF",
   }
 }
+
+test "whatever ends a line, the next statement is read or the file is refused" {
+  first = each("", "# a comment", "junction J", "junction J  # a comment")
+  ending =
+    each("\n", "\r\n", "\r\r\n", "\n\r", "\r", "\u{b}", "\u{c}", "\u{85}", "\u{2028}", "\u{2029}")
+  text = "{first}{ending}pair a b{ending}"
+  if ending.has('\n') or first.is_empty() {
+    expect parse(text).last() is some(pair) and pair.keyword == :pair and pair.words == ["a", "b"]
+  } else {
+    expect parse(text) fails Mistake { line: 1, .. }
+  }
+}
