@@ -27,3 +27,4 @@
 - Trays are overhead, and a route may pass over other racks without dropping into them.
 - No number in a room file may exceed 1,000,000. Lengths are exact to the millimeter and weights to the gram, and anything finer is refused.
 - An unknown setting is refused, so a misspelled limit can't be ignored.
+- Lines end with LF or CR LF. Any other line break inside a line is refused, so a comment can't hide the statement after it.

@@ -20,12 +20,22 @@ pub type Statement {
 pub fn parse(text: Str) -> List<Statement> {
   var statements = List<Statement>()
   for index, line in text.trim_prefix("\u{feff}").lines() {
+    if unicode.trim(line).char_list().any(char => looks_like_line_break(char)) {
+      message = "there's a line break in this line that isn't LF or CR LF"
+      fail Mistake { line: index + 1, message }
+    }
+
     (code, _comment) = line.cut('#')
     words = unicode.words(code).map(word => Text(word))
     if not words.is_empty() { statements.push(parse_statement(index + 1, words)) }
   }
 
   statements
+}
+
+// Some editors start a new line at these and others don't, so a comment could hide a statement.
+fn looks_like_line_break(char: Char) -> Bool {
+  char is '\r' | '\u{b}' | '\u{c}' | '\u{85}' | '\u{2028}' | '\u{2029}'
 }
 
 fn parse_statement(line: Int, words: [Text]) -> Statement {
