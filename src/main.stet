@@ -26,11 +26,16 @@ fn main() -> u8 {
   // Success means that the output is the whole report of a checked plan for the room that was read.
   // Only --help succeeds without a room.
   claim if result == 0 {
-    not (cli.read returned _) or any reader.read_room(_) returned room {
+    cli.read failed _ or any reader.read_room(_) returned room {
       any planner.plan_room(_, _, _) returned plan {
         safety.is_safe(room, plan) and io.printed() == report.render(room, plan).bytes
       }
     }
+  }
+
+  // The room is read from all of the input.
+  claim before reader.read_room(contents) {
+    any io.Reader.read_all returned input { contents.bytes == input }
   }
 
   options = cli.read<Options>(command) catch e { return cli.report(e) }

@@ -133,7 +133,7 @@ pub proof fn no_feed_trips(room: Room, plan: Plan, live: Feed, draws: [Watts]) {
   require is_safe(room, plan), could_be_drawn(room, draws)
   claim room.device_ids()
       .sum(id => if is_wired_to(room, plan.placements[id], live) { draws[id] } else { 0 })
-    <= room.capacity(live)
+    <= if live == :a { room.capacity_a } else { room.capacity_b }
 }
 
 pub proof fn no_strip_trips(room: Room, plan: Plan, strip: StripId, draws: [Watts]) {
