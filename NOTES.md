@@ -5,6 +5,9 @@
 - **What does "fail safely" mean for a device with one supply?** It goes dark with its feed, and the plan names it. It counts against that feed's capacity. If both halves of a pair have one supply, they go on different feeds.
 - **Are capacities derated?** No. A feed or a strip may be loaded right up to the watts that the file gives, so the file should give the continuous rating.
 - **Do trays fill up?** No. The spec gives them no capacity, so each cable takes the shortest route.
+- **May two trays join the same two points?** They may, and cables are measured for the shorter one. The printed route only names the points, so a cable that's laid in the longer tray can fall short. The alternative is to refuse the second tray, or to give trays names.
+- **Is a search that can miss good enough?** It's taken to be. It can give up on a room that has a layout, or put a heavy device above light ones where other racks or strips would have avoided that. It says so either way. The alternative is a much slower run by default.
+- **How large can a real room be?** Only single numbers are limited. So absurd totals, such as 9,500 trays of 1,000 km with 1,000,000% slack, or 210 devices of 1,000,000U and 1,000 t pinned to one rack, overflow and exit with 101, with no plan printed. Realistic limits would let those be refused as bad input.
 
 ## Rules that must always hold
 1. Every device has its own space inside a rack, where it was pinned if it was, and no rack carries more than it's rated for.

@@ -56,7 +56,8 @@ the height to its outlet. Slack is added to the whole path.
 
 **Checked on every run.** The layout comes from a search that isn't proved. A separate check
 (src/safety.stet) then goes over it, and the program stops if it fails. It's proved that a run that
-plans a room and exits with 0 has printed the whole report of a plan that passed, and nothing else.
+plans a room and exits with 0 has printed the whole report of a plan that passed, and nothing else,
+and that the reader is given the whole file.
 
 **Proved of every plan that passes** (src/promises.stet):
 
@@ -93,6 +94,9 @@ They don't rule out a crash.
   the reports of random rooms, and compared with their plans (src/read_back.tests).
 - That routes are the shortest, that ports are the lowest free ones, that nothing shorter in stock
   would have reached, and how good the layout is.
+- That no device is left high if it could simply be moved down. But a note that a rack "isn't filled
+  from the bottom" only means that the search found no other way. More `--effort` may find one.
 - That a layout is found. The search finds a plan for each tiny room that's tested if trying every
-  layout finds one. In a larger room with only a few percent to spare, it can miss one. So "no
-  layout was found" is worth another `--seed` or more `--effort`.
+  layout finds one. It can miss one in a larger room with only a few percent to spare, or where
+  cables only reach if several devices are lifted. So "no layout was found" is worth another
+  `--seed`, more `--effort`, or pinning the switches to the tops of their racks.
