@@ -1,12 +1,7 @@
 # Notes
 
 ## Open questions for the owner
-- **Is a redundant pair a wish or a rule?** It's taken as a rule. If a pair can't be split across two racks, no plan is printed.
-- **What does "fail safely" mean for a device with one supply?** It goes dark with its feed, and the plan names it. It counts against that feed's capacity. If both halves of a pair have one supply, they go on different feeds.
-- **Are capacities derated?** No. A feed or a strip may be loaded right up to the watts that the file gives, so the file should give the continuous rating.
-- **Do trays fill up?** No. The spec gives them no capacity, so each cable takes the shortest route.
 - **May two trays join the same two points?** They may, and cables are measured for the shorter one. The printed route only names the points, so a cable that's laid in the longer tray can fall short. The alternative is to refuse the second tray, or to give trays names.
-- **Is a search that can miss good enough?** It's taken to be. It can give up on a room that has a layout, or put a heavy device above light ones where other racks or strips would have avoided that. It says so either way. The alternative is a much slower run by default.
 - **How large can a real room be?** Only single numbers are limited. So absurd totals, such as 9,500 trays of 1,000 km with 1,000,000% slack, or 210 devices of 1,000,000U and 1,000 t pinned to one rack, overflow and exit with 101, with no plan printed. Realistic limits would let those be refused as bad input.
 
 ## Rules that must always hold
@@ -20,6 +15,11 @@
 8. "No layout is possible" is only said of a room that has none. Meeting a limit exactly is allowed.
 
 ## Other rules that a user would notice
+- A redundant pair is a hard rule. If it can't be split across two racks, no plan is printed.
+- A device with one supply goes dark with its feed, and the plan names it. It counts against that feed's capacity. If both halves of a pair have one supply, they go on different feeds.
+- Capacities are continuous ratings, and aren't derated. A feed or a strip may be loaded right up to the watts that the file gives.
+- Trays don't fill up, so each cable takes the shortest route.
+- The search may miss a layout, or a better stacking, so long as it says so.
 - A rack is filled from the bottom, heaviest first, around any pinned devices. That only gives way when the search finds no other way to fit and reach, and then the plan has a note. Even then, a device moves down into free units, or under a lighter one that it stands on, as far as every cable and cord allows. It never goes below a heavier one to do so.
 - So a switch isn't put at the top of its rack unless it's pinned there, or its cables need it.
 - In choosing racks, raising 10 kg by a meter counts as much as a meter of network cable.
