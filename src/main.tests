@@ -67,6 +67,45 @@ test "bad input exits with 2" with scenarios {
   })
 }
 
+// Two racks with a cable between them, whose trays start on line 5.
+fn two_racks_with(trays: Str) -> Text {
+  """
+    feed A capacity=1000W
+    feed B capacity=1000W
+    rack R1 height=2U rise=0.5m
+    rack R2 height=2U rise=0.5m
+    {trays}
+    device a height=1U weight=1kg power=0W ports=1xrj45 rack=R1
+    device b height=1U weight=1kg power=0W ports=1xrj45 rack=R2
+    link a b type=rj45
+    stock rj45 2m 5m 15m
+    """
+}
+
+fn refusal(message: Str) -> CommandResult {
+  CommandResult { exit_code: 2, stderr: "rack-layout: {message}\n" }
+}
+
+test "a second tray between the same two points is refused" with scenarios {
+  with_tool(() => {
+    expect run_command("", input: two_racks_with("tray R1 R2 length=9m\ntray R2 R1 length=1m"))
+      == refusal("line 6: there's already a tray between R2 and R1")
+
+    trays = "junction J\ntray R1 J length=1m\ntray J R2 length=1m\ntray R1 J length=1m"
+    expect run_command("", input: two_racks_with(trays))
+      == refusal("line 8: there's already a tray between R1 and J")
+  })
+}
+
+test "a second way between two racks is given by a junction" with scenarios {
+  with_tool(() => {
+    trays = "junction J\ntray R1 R2 length=9m\ntray R2 J length=0.5m\ntray J R1 length=0.5m"
+    run = run_command("", input: "{two_racks_with(trays)}\npair a b")
+    expect run.exit_code == 0
+    expect run.stdout.contains("\na        1  b      1  rj45     5 m  R1 > J > R2\n")
+  })
+}
+
 test "a damaged file is read or refused, and never crashes the reader" (position: u16, byte: u8?) {
   var input = copy office_bytes
   index = Int(position) % input.size
