@@ -4,7 +4,7 @@
 import ./lengths
 import ./measures { Millimeters, Watts }
 import ./plans { Placement, Plan }
-import ./rooms { DeviceId, Feed, RackId, Room, Spot, StripId }
+import ./rooms { DeviceId, Feed, RackId, Point, Room, Spot, StripId, TrayId }
 import ./safety { is_on_port, is_safe, joins }
 
 spec fn fills(room: Room, plan: Plan, id: Int, rack: Int, unit: Int) -> Bool {
@@ -186,6 +186,20 @@ pub proof fn a_route_joins_its_racks(room: Room, plan: Plan, id: Size) {
 
   claim joins(room, route, :rack(from), :rack(to))
   claim route.is_empty() == (from == to)
+}
+
+// Whether these trays of the room lead from each of the stops to the next.
+spec fn passes(room: Room, route: [TrayId], stops: [Point]) -> Bool {
+  stops.size == route.size + 1 and every at, id in route {
+    id < room.trays.size and rooms.is_between(room.trays[id], stops[at], stops[at + 1])
+  }
+}
+
+// A route is printed as its stops, so they mustn't also fit trays that it wasn't measured for. The
+// reader claims what this requires of the room.
+pub proof fn stops_mean_one_route(room: Room, stops: [Point], one: [TrayId], other: [TrayId]) {
+  require rooms.has_one_tray_per_hop(room), passes(room, one, stops), passes(room, other, stops)
+  claim one == other
 }
 
 // The ports may be at any heights, `start` and `end`, on their devices.

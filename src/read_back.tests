@@ -5,7 +5,7 @@ import ./plans { Plan }
 import ./printouts { CableEnd, Face, OutletRow, Outage, Printout, RackView, StripView, Usage }
 import ./random_rooms { random_room }
 import ./report
-import ./rooms { Room }
+import ./rooms { Room, TrayId }
 
 fn expected_rack(room: Room, plan: Plan, rack: Int) -> RackView {
   var faces = List<Face>()
@@ -87,11 +87,15 @@ fn check_cables(room: Room, plan: Plan, printout: Printout) {
     expect row.stops.first() == rack_showing(printout, row.from.device)
     expect row.stops.last() == rack_showing(printout, row.to.device)
     expect row.stops.size == cable.route.size + 1
-    for at, tray in cable.route {
-      ends = [room.name_of(room.trays[tray].from), room.name_of(room.trays[tray].to)]
-      expect row.stops[at..at + 2].sorted() == ends.sorted()
-    }
+    for at, tray in cable.route { expect trays_between(room, row.stops[at..at + 2]) == [tray] }
   }
+}
+
+// Every tray that a fitter could take to be the one between these two names.
+fn trays_between(room: Room, names: [Text]) -> List<TrayId> {
+  List.filled_by(room.trays.size, id => TrayId(id)).filter(id => {
+    [room.name_of(room.trays[id].from), room.name_of(room.trays[id].to)].sorted() == names.sorted()
+  })
 }
 
 fn rack_showing(printout: Printout, device: Str) -> Text {

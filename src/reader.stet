@@ -10,6 +10,8 @@ type Reader {
 }
 
 pub fn read_room(text: Str) -> Room {
+  claim if succeeds { rooms.has_one_tray_per_hop(result) }
+
   var reader = Reader {}, found = statements.parse(text)
   found.sort_by(statement => Int(statement.keyword))
   for edit statement in found {

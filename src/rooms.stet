@@ -145,3 +145,14 @@ pub fn Room.strips_in(self, rack: RackId) -> List<StripId> {
 pub fn Tray.far_end(self, start: Point) -> Point? {
   if start == @from { @to } else if start == @to { @from } else { none }
 }
+
+// Whether someone who's told to go from one point to the next has only one tray to choose from.
+pub spec fn has_one_tray_per_hop(room: Room) -> Bool {
+  every id, tray in room.trays {
+    every other in 0..id { not is_between(room.trays[other], tray.from, tray.to) }
+  }
+}
+
+pub spec fn is_between(tray: Tray, one: Point, other: Point) -> Bool {
+  (tray.from == one and tray.to == other) or (tray.from == other and tray.to == one)
+}
