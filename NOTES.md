@@ -1,14 +1,13 @@
 # Notes
 
 ## Open questions for the owner
-- **May two trays join the same two points?** They may, and cables are measured for the shorter one. The printed route only names the points, so a cable that's laid in the longer tray can fall short. The alternative is to refuse the second tray, or to give trays names.
 - **How large can a real room be?** Only single numbers are limited. So absurd totals, such as 9,500 trays of 1,000 km with 1,000,000% slack, or 210 devices of 1,000,000U and 1,000 t pinned to one rack, overflow and exit with 101, with no plan printed. Realistic limits would let those be refused as bad input.
 
 ## Rules that must always hold
 1. Every device has its own space inside a rack, where it was pinned if it was, and no rack carries more than it's rated for.
 2. No outlet or port is used twice, every supply has a cord, and every plug fits its socket.
 3. Whichever feed fails, every dual-supply device stays on, and no feed or power strip is overloaded.
-4. Every cable and cord is a stock length that covers its real path, slack included.
+4. Every cable and cord is a stock length that covers its real path, slack included. A printed route means just one run of trays.
 5. Losing one rack or one feed never takes out both halves of a redundant pair.
 6. The shopping list has exactly the cables and cords that the plan uses.
 7. The printed text says just what the checked plan does.

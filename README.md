@@ -48,6 +48,9 @@ choose, and their case matters. [examples/office.room](examples/office.room) has
 | `stock CONNECTOR LENGTH…`, for each plug and link type | | |
 | `cabling` | | `slack=` (10% by default), and `lead=` from a socket to the side of its rack (0.5m by default) |
 
+A route is printed as the points that it passes, so only one tray may join the same two. To give a
+second way between two points, put a junction on it.
+
 A cable's path is a lead at each end, plus the height between the devices if they share a rack, or
 else the climb to the trays, the shortest way along them, and the drop. A cord's is one lead plus
 the height to its outlet. Slack is added to the whole path.
@@ -81,13 +84,15 @@ and that the reader is given the whole file.
 - The planner only decides that "no layout is possible" if no plan at all would pass the check
   (src/needs.stet). The reasons that it lists are only tested, and so is that the check asks for no
   more than the rules above.
+- The reader accepts no room in which two trays join the same points, so the points that a route
+  passes fit only one run of trays. That their names are printed rightly is only tested.
 - For a given route or outlet, the planner never asks for more length than the check does. The stock
   length that's picked for a needed length is the shortest that covers it.
 - The quantities that are worked out for the shopping list are exactly those of the plan's cables
   and cords.
 
-**Only tested.** The proofs start after the file has been read, and stop before a plan becomes text.
-They don't rule out a crash.
+**Only tested.** Apart from that rule on trays, the proofs start after the file has been read, and
+they stop before a plan becomes text. They don't rule out a crash.
 
 - Reading the file: random rooms are written out, and have to be read back the same.
 - The printed text: the units, outlets, ports, routes, lengths, watts and counts are read back from

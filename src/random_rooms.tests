@@ -97,7 +97,8 @@ fn add_trays(edit rng: Rng, edit room: Room) {
   for at in 1..points.size {
     for _ in 0..between(edit rng, 1, 2) {
       to = one_of(edit rng, points[..at].last_items(2))
-      room.trays.push(Tray { from: points[at], to, length: rng.below(2000) })
+      tray = Tray { from: points[at], to, length: rng.below(2000) }
+      if room.trays.all(other => other.far_end(tray.from) != to) { room.trays.push(tray) }
     }
   }
 }

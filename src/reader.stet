@@ -6,8 +6,11 @@ import ./statements { Keyword, Mistake, Statement }
 type Reader {
   room: Room = Room {},
   ids: Map<(Keyword, Text), Size> = Map(),
+  hops: Set<(Point, Point)> = Set(),  // the ends of each tray
   has_cabling: Bool = false,
 }
+  claim every tray in @room.trays { @hops.has((tray.from, tray.to)) }
+  claim rooms.has_one_tray_per_hop(@room)
 
 pub fn read_room(text: Str) -> Room {
   claim if succeeds { rooms.has_one_tray_per_hop(result) }
@@ -110,9 +113,15 @@ fn Reader.rack_setting(self, edit statement: Statement) -> RackId {
 }
 
 fn Reader.add_tray(edit self, edit statement: Statement) {
-  (from, to) = statement.two_names()
+  (first, second) = statement.two_names()
   length = statement.length("length")
-  @room.trays.push(Tray { from: @point(statement, from), to: @point(statement, to), length })
+  (from, to) = (@point(statement, first), @point(statement, second))
+  if @hops.has((from, to)) or @hops.has((to, from)) {
+    fail statement.mistake("there's already a tray between {first} and {second}")
+  }
+
+  @hops.add((from, to))
+  @room.trays.push(Tray { from, to, length })
 }
 
 fn Reader.point(self, statement: Statement, name: Str) -> Point {

@@ -46,6 +46,24 @@ test "every limit and name in a file is read as it was written" (seed: Int) {
   expect read_room(file_for(room)) == room
 }
 
+test "one more tray is refused exactly if its ends are already joined" (seed: Int) {
+  room = random_room(seed)
+  (file, names) = (file_for(room), room.racks.map(rack => rack.name) + room.junctions)
+  joined = room.trays.map(tray => [room.name_of(tray.from), room.name_of(tray.to)].sorted())
+  for from in names {
+    for to in names.filter(name => name != from) {
+      longer = "{file}\ntray {from} {to} length=1m"
+      if joined.has([from, to].sorted()) {
+        message = "there's already a tray between {from} and {to}"
+        expect read_room(longer) fails mistake
+          and mistake == Mistake { line: longer.lines().size, message }
+      } else {
+        expect read_room(longer).trays.size == room.trays.size + 1
+      }
+    }
+  }
+}
+
 test "settings that are left out have the defaults that the README gives" {
   room = read_room("{start}\nstrip P rack=R1 feed=A capacity=1W outlets=1xC13")
   expect room.cabling == rooms.Cabling { slack_percent: 10, lead: 500 }
