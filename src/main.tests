@@ -106,6 +106,20 @@ test "a second way between two racks is given by a junction" with scenarios {
   })
 }
 
+test "a pair that's pinned to one rack is impossible, and no search is suggested" with scenarios {
+  with_tool(() => {
+    pinned = two_racks_with("").replace("rack=R2", each("rack=R1", "rack=R1 at=2"))
+    expect run_command("", input: "{pinned}\npair a b") == CommandResult {
+      exit_code: 1,
+      stderr: """
+        rack-layout: no layout is possible:
+          - the pair a and b are both pinned to R1
+
+        """,
+    }
+  })
+}
+
 test "a damaged file is read or refused, and never crashes the reader" (position: u16, byte: u8?) {
   var input = copy office_bytes
   index = Int(position) % input.size
