@@ -8,6 +8,7 @@ import ./safety { is_on_port, is_safe }
 pub spec fn has_all(room: Room) -> Bool {
   has_homes(room)
     and has_separate_pins(room)
+    and has_separable_pairs(room)
     and has_space(room)
     and has_power(room)
     and has_ports(room)
@@ -20,6 +21,7 @@ pub proof fn a_safe_plan_needs_all(room: Room, plan: Plan) {
 
   homes_are_needed(room, plan)
   separate_pins_are_needed(room, plan)
+  separable_pairs_are_needed(room, plan)
   space_is_needed(room, plan)
   power_is_needed(room, plan)
   ports_are_needed(room, plan)
@@ -86,6 +88,20 @@ spec fn pins_clash(one: Device, other: Device) -> Bool {
 proof fn separate_pins_are_needed(room: Room, plan: Plan) {
   require is_safe(room, plan)
   claim has_separate_pins(room)
+}
+
+// No rack is the one that both halves of a pair are pinned to.
+pub spec fn has_separable_pairs(room: Room) -> Bool {
+  every pair in room.pairs {
+    if room.devices.get(pair.first)?.pin is some(pin) {
+      room.devices.get(pair.second)?.pin?.rack != pin.rack
+    }
+  }
+}
+
+proof fn separable_pairs_are_needed(room: Room, plan: Plan) {
+  require is_safe(room, plan)
+  claim has_separable_pairs(room)
 }
 
 pub spec fn has_space(room: Room) -> Bool {

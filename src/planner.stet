@@ -23,6 +23,9 @@ pub fn plan_room(room: Room, seed: Int = 1, effort: Effort = 1) -> Plan {
     }
   }
 
+  // Nobody is told to search for longer when the pins keep a pair together.
+  claim if not needs.has_separable_pairs(room) { fails NoPlan.impossible(_) }
+
   prove every any_plan: Plan {
     if safety.is_safe(room, any_plan) returns true { needs.has_all(room) }
   } by {

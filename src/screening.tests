@@ -80,6 +80,26 @@ test "all the obstacles are listed at once" {
     ]
 }
 
+test "each pair that's pinned to one rack is listed, in the order of the file" {
+  names = ["x", "y", "z"]
+  racks = names.map(_ => each("", "S", "T"))
+  var lines: List<Text> = ["rack S height=3U rise=0m", "rack T height=3U rise=0m"]
+  for id, name in names {
+    pin = if racks[id] == "" { "" } else { "rack={racks[id]} {each("", "at={id + 1}")}" }
+    lines.push("device {name} {small} power=0W {pin}")
+  }
+
+  var expected = List<Text>()
+  for (one, other) in [(2, 1), (0, 1), (0, 2)] {
+    lines.push("pair {names[one]} {names[other]}")
+    if racks[one] != "" and racks[one] == racks[other] {
+      expected.push("the pair {names[one]} and {names[other]} are both pinned to {racks[one]}")
+    }
+  }
+
+  expect obstacles_with(lines) == expected
+}
+
 test "a load that the feeds could only carry together is refused" {
   dual = "{small} power=6000W supplies=2"
   expect obstacles_with(["device x {dual}", "device y {dual}"]) == [
