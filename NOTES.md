@@ -14,7 +14,7 @@
 8. "No layout is possible" is only said of a room that has none. Meeting a limit exactly is allowed.
 
 ## Other rules that a user would notice
-- A redundant pair is a hard rule. If it can't be split across two racks, no plan is printed.
+- A redundant pair is a hard rule. If it can't be split across two racks, no plan is printed. If both halves are pinned to one rack, that's said before any search, once for each such `pair` line, in the order of the file.
 - A device with one supply goes dark with its feed, and the plan names it. It counts against that feed's capacity. If both halves of a pair have one supply, they go on different feeds.
 - Capacities are continuous ratings, and aren't derated. A feed or a strip may be loaded right up to the watts that the file gives.
 - Trays don't fill up, so each cable takes the shortest route.

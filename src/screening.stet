@@ -55,9 +55,11 @@ fn usable_strips(room: Room, device: Device, rack: RackId, feed: Feed) -> List<S
 // Reasons why no layout can exist. A room that has none may still turn out to be impossible.
 pub fn obstacles(room: Room) -> List<Text> {
   claim if needs.has_all(room) { result.is_empty() }
+  claim if result.is_empty() { needs.has_separable_pairs(room) }
 
   homeless_devices(room)
     + clashing_pins(room)
+    + pairs_pinned_together(room)
     + space_shortages(room)
     + power_shortages(room)
     + port_shortages(room)
@@ -103,6 +105,21 @@ fn clashing_pins(room: Room) -> List<Text> {
         rack = room.racks[spot.rack]
         found.push("{earlier.name} and {device.name} are both pinned to U{unit} of {rack.name}")
       }
+    }
+  }
+
+  found
+}
+
+fn pairs_pinned_together(room: Room) -> List<Text> {
+  claim result.is_empty() == needs.has_separable_pairs(room)
+
+  var found = List<Text>()
+  for pair in room.pairs {
+    (first, second) = (room.devices[pair.first], room.devices[pair.second])
+    if first.pin is some(pin) and second.pin?.rack == pin.rack {
+      rack = room.racks[pin.rack]
+      found.push("the pair {first.name} and {second.name} are both pinned to {rack.name}")
     }
   }
 

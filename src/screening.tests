@@ -73,6 +73,7 @@ test "all the obstacles are listed at once" {
   ])
     == [
       "x and y are both pinned to U3 of R",
+      "the pair x and y are both pinned to R",
       "the devices need 5U, and the racks have 4U",
       "a redundant pair needs two racks",
       "y has too few sfp ports: it needs 2, and has 1",
