@@ -120,6 +120,26 @@ test "a pair that's pinned to one rack is impossible, and no search is suggested
   })
 }
 
+test "a long run of huge trays is bad input, and not an overflow" with scenarios {
+  with_tool(() => {
+    junctions = List.filled_by(9499, id => "J{id}")
+    stops = ["R1"] + junctions + ["R2"]
+    lines = List.filled_by(9500, at => "tray {stops[at]} {stops[at + 1]} length=1000000m")
+      + junctions.map(name => "junction {name}")
+    expect run_command("", input: "{two_racks_with(lines.join("\n"))}\ncabling slack=1000000%")
+      == refusal("line 5: length=1000000m: expected a length such as 0.6m, up to 1,000 m")
+  })
+}
+
+test "a stack of huge devices is bad input, and not an overflow" with scenarios {
+  with_tool(() => {
+    lines = List.filled_by(210, id => "rack S{id} height=1000000U rise=0m")
+      + List.filled_by(210, id => "device d{id} height=1000000U weight=1000000kg power=0W rack=S0")
+    expect run_command("", input: two_racks_with(lines.join("\n")))
+      == refusal("line 5: height=1000000U: expected a height such as 2U, up to 100U")
+  })
+}
+
 test "a damaged file is read or refused, and never crashes the reader" (position: u16, byte: u8?) {
   var input = copy office_bytes
   index = Int(position) % input.size
