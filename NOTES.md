@@ -1,7 +1,7 @@
 # Notes
 
 ## Open questions for the owner
-- **How large can a real room be?** Only single numbers are limited. So absurd totals, such as 9,500 trays of 1,000 km with 1,000,000% slack, or 210 devices of 1,000,000U and 1,000 t pinned to one rack, overflow and exit with 101, with no plan printed. Realistic limits would let those be refused as bad input.
+None.
 
 ## Rules that must always hold
 1. Every device has its own space inside a rack, where it was pinned if it was, and no rack carries more than it's rated for.
@@ -12,6 +12,7 @@
 6. The shopping list has exactly the cables and cords that the plan uses.
 7. The printed text says just what the checked plan does.
 8. "No layout is possible" is only said of a room that has none. Meeting a limit exactly is allowed.
+9. A room within the limits that README.md lists never stops with an overflow.
 
 ## Other rules that a user would notice
 - A redundant pair is a hard rule. If it can't be split across two racks, no plan is printed. If both halves are pinned to one rack, that's said before any search, once for each such `pair` line, in the order of the file.
@@ -27,6 +28,7 @@
 - A socket may be at any height on its device, so a path is measured to the device's far edge. The path and its slack are rounded up to a millimeter once, at the end, and the shortest stock length that covers them is bought.
 - Links take each device's lowest free ports of their connector, in the order of the file. A repeated `link` line adds cables, and a repeated `stock` line adds lengths.
 - Trays are overhead, and a route may pass over other racks without dropping into them.
-- No number in a room file may exceed 1,000,000. Lengths are exact to the millimeter and weights to the gram, and anything finer is refused.
+- Lengths are exact to the millimeter and weights to the gram, and anything finer is refused.
+- The limit on a count is for one number, so several `link` lines, or several groups in `ports=` or `outlets=`, may add up to more.
 - An unknown setting is refused, so a misspelled limit can't be ignored.
 - Lines end with LF or CR LF. Any other line break inside a line is refused, so a comment can't hide the statement after it.

@@ -48,6 +48,18 @@ choose, and their case matters. [examples/office.room](examples/office.room) has
 | `stock CONNECTOR LENGTH…`, for each plug and link type | | |
 | `cabling` | | `slack=` (10% by default), and `lead=` from a socket to the side of its rack (0.5m by default) |
 
+A value may be at its limit, and one above it is bad input.
+
+| Quantity | At most |
+|-|-|
+| The height of a rack or a device | 100U |
+| `weight=` and `max-weight=` | 10,000 kg |
+| Any length: `rise=`, a tray's, `lead=`, or one in stock | 1,000 m |
+| `slack=` | 100% |
+| `count=`, and each count in `ports=` or `outlets=` | 10,000 |
+| `power=` and `capacity=` | 1,000,000 W |
+| `--effort` | 1,000,000 |
+
 A route is printed as the points that it passes, so only one tray may join the same two. To give a
 second way between two points, put a junction on it.
 

@@ -1,7 +1,7 @@
 // How long a cable has to be, and which stock length to buy for it. Lengths are in millimeters.
 //
 // A room file doesn't say where on a device its sockets are, so each path allows for the farthest.
-import ./measures { Count, Millimeters }
+import ./measures { Millimeters, Percent }
 import ./rooms { Room, Spot }
 
 // A rack unit is 44.45 mm.
@@ -29,7 +29,7 @@ pub fn cable_needs(room: Room, from: Spot, to: Spot, along_trays: Int) -> Int {
 fn units_to_top(room: Room, spot: Spot) -> Int { room.racks[spot.rack].height - spot.bottom + 1 }
 
 // The path is some millimeters and some rack units, which aren't a whole number of millimeters.
-fn with_slack(millimeters: Int, units: Int, percent: Count) -> Int {
+fn with_slack(millimeters: Int, units: Int, percent: Percent) -> Int {
   // Rounding never eats into the slack, and adds less than a millimeter to the exact length.
   claim 0 <= result * 10_000 - (millimeters * 100 + units * 4445) * (100 + percent) < 10_000
 

@@ -140,6 +140,25 @@ test "a stack of huge devices is bad input, and not an overflow" with scenarios 
   })
 }
 
+test "a room whose numbers are at their limits gets its plan" with scenarios {
+  with_tool(() => {
+    run = run_command("", input: """
+      feed A capacity=1000W
+      feed B capacity=1000W
+      rack R1 height=100U rise=1000m max-weight=10000kg
+      device a height=99U weight=9999kg power=0W ports=10000xrj45
+      device b height=1U weight=1kg power=0W ports=1xrj45
+      link a b type=rj45
+      stock rj45 10.889m 10.89m 1000m
+      cabling slack=100%
+      """)
+    expect run.exit_code == 0
+    expect run.stdout.contains("\n100 │ ■ b     1 kg │\n 99 │ ┏ a  9999 kg │\n")
+    expect run.stdout.contains("\n    100 of 100U, 10000 kg\n")
+    expect run.stdout.contains("\na        1  b      1  rj45  10.89 m  within R1\n")
+  })
+}
+
 test "a damaged file is read or refused, and never crashes the reader" (position: u16, byte: u8?) {
   var input = copy office_bytes
   index = Int(position) % input.size

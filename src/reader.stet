@@ -1,5 +1,5 @@
 // Turns a room file into a Room. A statement may use a name that's declared further down.
-import ./measures { Units }
+import ./measures { Number, Units }
 import ./rooms { Device, Feed, Link, Pair, Pin, Point, Rack, RackId, Room, Strip, Supplies, Tray }
 import ./statements { Keyword, Mistake, Statement }
 
@@ -165,18 +165,18 @@ fn Reader.pin(self, edit statement: Statement, height: Units) -> Pin? {
   }
 
   rack = @rack_setting(edit statement)
-  bottom: Units? = if statement.has("at") { statement.number("at") } else { none }
+  bottom: Number? = if statement.has("at") { statement.number("at") } else { none }
   if (bottom else 1) + height - 1 > @room.racks[rack].height {
     fail statement.mistake("it would stick out of the top of {@room.racks[rack].name}")
   }
 
-  Pin { rack, bottom }
+  Pin { rack, bottom: bottom.map(unit => Units(unit)) }
 }
 
 fn Reader.add_links(edit self, edit statement: Statement) {
   (from, to) = @two_devices(statement)
   connector = statement.text("type")
-  count = if statement.has("count") { statement.number("count") } else { 1 }
+  count = if statement.has("count") { statement.count("count") } else { 1 }
   @room.links.grow_by(count, Link { from, to, connector })
 }
 
@@ -197,8 +197,9 @@ fn Reader.add_stock(edit self, statement: Statement) {
 
   edit lengths = @room.stock.get_or_insert(statement.words[0], [])
   for word in statement.words[1..] {
-    length = measures.parse_length(word)
-      else fail statement.mistake("{word}: expected a length such as 1.5m")
+    length = measures.parse_length(word) else fail statement.mistake(
+      "{word}: expected a length such as 1.5m, {statements.length_limit}"
+    )
     lengths.push(length)
   }
 }

@@ -79,20 +79,22 @@ const mistakes: List<(Text, Text)> = [
   ("rack R1 height=1U rise=0m", "there's already a rack named R1"),
   ("rack R2 height=1U", "rack needs rise="),
   ("rack R2 height=1U rise=0m max-wieght=1kg", "rack has no setting max-wieght="),
-  ("rack R2 height=0U", "height=0U: expected a height such as 2U, up to 1,000,000"),
+  ("rack R2 height=0U", "height=0U: expected a height such as 2U, up to 100U"),
   ("strip P rack=R1 to=11", "from= and to= have to run upward within units 1 to 10"),
+  ("strip P rack=R1 from=101", "from= and to= have to run upward within units 1 to 10"),
   ("tray R1 R2 length=1m", "there's no rack or junction named R2"),
   ("{panel} power=5W", "device needs supplies="),
   ("{panel} power=0W at=1", "at= needs rack= too"),
   ("{panel} power=0W rack=R1 at=10", "it would stick out of the top of R1"),
+  ("{panel} power=0W rack=R1 at=1000000", "it would stick out of the top of R1"),
   ("link sw db type=rj45", "there's no device named db"),
   ("pair sw sw", "pair takes two different names"),
-  ("stock rj45 3ft", "3ft: expected a length such as 1.5m"),
+  ("stock rj45 3ft", "3ft: expected a length such as 1.5m, up to 1,000 m"),
   ("stock rj45", "stock takes a connector and its lengths"),
   ("{panel} power=5W supplies=0", "supplies= is 1 or 2, or is left out along with power=0W"),
   ("tray R1 J length=1m\njunction R1\njunction J", "R1 is both a rack and a junction"),
   ("cabling 20%", "cabling takes only settings"),
-  ("cabling slack=20", "slack=20: expected a whole percentage such as 10%, up to 1,000,000"),
+  ("cabling slack=20", "slack=20: expected a whole percentage such as 10%, up to 100%"),
 ]
 
 test "a mistake is reported with its line" {

@@ -1,5 +1,5 @@
 // A server room and its equipment, as the team describes them.
-import ./measures { Count, Grams, Millimeters, Units, Watts }
+import ./measures { Grams, Millimeters, Percent, Units, Watts }
 
 // Each id is an index into the Room's list of that thing.
 pub type RackId = Size
@@ -71,7 +71,7 @@ pub data Link { from: DeviceId, to: DeviceId, connector: Text }
 pub data Pair { first: DeviceId, second: DeviceId }
 
 pub data Cabling {
-  slack_percent: Count = 10,
+  slack_percent: Percent = 10,
   lead: Millimeters = 500,  // from a socket on a device to the side of its rack
 }
 

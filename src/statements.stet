@@ -1,7 +1,7 @@
 // The syntax of a room file. Each line is a statement, such as `tray R1 R2 length=0.6m`: a keyword,
 // some words and some settings. The reader module gives them their meaning.
 import unicode
-import ./measures { Count, Grams, Millimeters, Units, Watts }
+import ./measures { Count, Grams, Millimeters, Number, Percent, Units, Watts }
 
 // Statements are read in this order, so each kind may only use the names of earlier kinds.
 pub type Keyword = feed | rack | strip | junction | tray | device | link | pair | stock | cabling
@@ -82,34 +82,52 @@ pub fn Statement.text(edit self, key: Str) -> Text {
   value
 }
 
+// What a bad value should have been.
+const a_height = "a height such as 2U, up to {measures.max_units}U"
+const a_number = "a whole number from 1, up to {measures.max_number.with_commas()}"
+const a_count = "a whole number from 1, up to {measures.max_count.with_commas()}"
+const whole_watts = "whole watts such as 650W, up to {measures.max_number.with_commas()}"
+const a_percentage = "a whole percentage such as 10%, up to {measures.max_percent}%"
+const a_weight = "a weight such as 7.5kg, up to {measures.max_kilograms.with_commas()} kg"
+pub const length_limit = "up to {measures.max_meters.with_commas()} m"
+const a_length = "a length such as 0.6m, {length_limit}"
+
+const a_socket_list =
+  "counts and connectors such as 8xC13 or 4xrj45,2xsfp, up to {measures.max_count.with_commas()}"
+
 pub fn Statement.height(edit self, key: Str) -> Units {
   text = @text(key)
-  positive(measures.parse_whole(text, "U")) else fail @bad_value(key, text, "a height such as 2U")
+  measures.parse_height(text) else fail @bad_value(key, text, a_height)
 }
 
-pub fn Statement.number(edit self, key: Str) -> Units {
+pub fn Statement.number(edit self, key: Str) -> Number {
   text = @text(key)
-  positive(measures.parse_whole(text)) else fail @bad_value(key, text, "a whole number from 1")
+  measures.parse_number(text) else fail @bad_value(key, text, a_number)
+}
+
+pub fn Statement.count(edit self, key: Str) -> Count {
+  text = @text(key)
+  measures.parse_count(text) else fail @bad_value(key, text, a_count)
 }
 
 pub fn Statement.watts(edit self, key: Str) -> Watts {
   text = @text(key)
-  measures.parse_whole(text, "W") else fail @bad_value(key, text, "whole watts such as 650W")
+  measures.parse_watts(text) else fail @bad_value(key, text, whole_watts)
 }
 
-pub fn Statement.percent(edit self, key: Str) -> Count {
+pub fn Statement.percent(edit self, key: Str) -> Percent {
   text = @text(key)
-  measures.parse_whole(text, "%") else fail @bad_value(key, text, "a whole percentage such as 10%")
+  measures.parse_percent(text) else fail @bad_value(key, text, a_percentage)
 }
 
 pub fn Statement.weight(edit self, key: Str) -> Grams {
   text = @text(key)
-  measures.parse_weight(text) else fail @bad_value(key, text, "a weight such as 7.5kg")
+  measures.parse_weight(text) else fail @bad_value(key, text, a_weight)
 }
 
 pub fn Statement.length(edit self, key: Str) -> Millimeters {
   text = @text(key)
-  measures.parse_length(text) else fail @bad_value(key, text, "a length such as 0.6m")
+  measures.parse_length(text) else fail @bad_value(key, text, a_length)
 }
 
 // Reads a list such as "2xrj45,1xsfp", and returns the connector of each socket in turn.
@@ -117,24 +135,21 @@ pub fn Statement.sockets(edit self, key: Str) -> List<Text> {
   text = @text(key)
   var sockets = List<Text>()
   for group in text.split(',') {
-    (count, connector) = parse_group(group)
-      else fail @bad_value(key, text, "counts and connectors such as 8xC13 or 4xrj45,2xsfp")
+    (count, connector) = parse_group(group) else fail @bad_value(key, text, a_socket_list)
     sockets.grow_by(count, connector)
   }
 
   sockets
 }
 
-fn parse_group(group: Str) -> (Units, Text)? {
+fn parse_group(group: Str) -> (Count, Text)? {
   (digits, some(connector)) = group.cut('x') else return none
   if connector.is_empty() { return none }
-  (try positive(measures.parse_whole(digits)), connector)
+  (try measures.parse_count(digits), connector)
 }
 
-fn positive(number: Count?) -> Units? { Units.of(try number) }
-
 fn Statement.bad_value(self, key: Str, text: Str, expected: Str) -> Mistake {
-  @mistake("{key}={text}: expected {expected}, up to {measures.max_number.with_commas()}")
+  @mistake("{key}={text}: expected {expected}")
 }
 
 // Refuses a setting that nothing has read, so that a misspelled limit isn't silently ignored.

@@ -26,19 +26,18 @@ test "$(to_buy 'C13 power cord')" -eq 420
 test "$(to_buy 'dac network cable')" -eq 400
 test "$(to_buy 'fiber network cable')" -eq 9
 
-most=1000000
 code=0
 "$PROGRAM" > plan 2> err <<ROOM || code=$?
-feed A capacity=${most}W
-feed B capacity=${most}W
-rack R1 height=${most}U rise=${most}m
-rack R2 height=${most}U rise=${most}m
-tray R1 R2 length=${most}m
-device x height=${most}U weight=${most}kg power=0W ports=${most}xfiber
-device y height=${most}U weight=${most}kg power=0W ports=${most}xfiber
-link x y type=fiber count=$most
-stock fiber ${most}m
-cabling slack=$most% lead=${most}m
+feed A capacity=1000000W
+feed B capacity=1000000W
+rack R1 height=100U rise=1000m
+rack R2 height=100U rise=1000m
+tray R1 R2 length=1000m
+device x height=100U weight=10000kg power=0W ports=10000xfiber
+device y height=100U weight=10000kg power=0W ports=10000xfiber
+link x y type=fiber count=10000
+stock fiber 1000m
+cabling slack=100% lead=1000m
 ROOM
 test "$code" -eq 1
 grep -q 'more than the longest in stock' err
