@@ -108,6 +108,9 @@ and that the reader is given the whole file.
 they stop before a plan becomes text. They don't rule out a crash.
 
 - Reading the file: random rooms are written out, and have to be read back the same.
+- That a value above its limit is refused, and that a room within the limits never overflows. Random
+  rooms at the limits are planned, and one with a million trays and nine million cables gets its
+  answer. The totals that grow with the square of a room's size are kept in 128 bits.
 - The printed text: the units, outlets, ports, routes, lengths, watts and counts are read back from
   the reports of random rooms, and compared with their plans (src/read_back.tests).
 - That routes are the shortest, that ports are the lowest free ones, that nothing shorter in stock

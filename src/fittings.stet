@@ -51,7 +51,7 @@ pub fn Fitter.fit(self, room: Room, choices: [Choice], members: [DeviceId]) -> F
   for strip in @strips { fitting.check_load(room, choices, strip) }
   fitting.score.faults = fitting.faults.sum(fault => fault.severity())
   fitting.score.disorder = disorder(room, choices, loose)
-  fitting.score.distance = fitting.mounted.sum(each => height_charge(room, each))
+  fitting.score.distance = fitting.mounted.sum(each => i128(height_charge(room, each)))
   fitting
 }
 
@@ -128,9 +128,9 @@ fn Fitting.check_load(edit self, room: Room, choices: [Choice], id: StripId) {
 
 // In grams: how much each device outweighs those below it, and if it's in a lifted stack, its
 // weight for each unit below that stack. It's only 0 if they stand on each other, heaviest first.
-fn disorder(room: Room, choices: [Choice], loose: [DeviceId]) -> Int {
+fn disorder(room: Room, choices: [Choice], loose: [DeviceId]) -> i128 {
   weights = loose.map(id => room.devices[id].weight)
-  var total = 0, lift = 0
+  var total = i128(0), lift = 0
   for at, weight in weights {
     lift = max(lift, choices[loose[at]].floor - 1)
     total += lift * (weight + 1) + weights[..at].sum(below => max(weight - below, 0))

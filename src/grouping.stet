@@ -66,8 +66,8 @@ fn Grouper.seat(edit self, group: [DeviceId]) {
 
 // Of the group's links to devices that have a rack, how many would have no route from this one, and
 // the length of tray that the rest would need.
-fn Grouper.remoteness(self, group: [DeviceId], rack: RackId) -> (Int, Int) {
-  var cut_off = 0, total = 0
+fn Grouper.remoteness(self, group: [DeviceId], rack: RackId) -> (Int, i128) {
+  var cut_off = 0, total = i128(0)
   for link in @room.links {
     peer = if group.has(link.from) {
       link.to

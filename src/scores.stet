@@ -9,11 +9,12 @@ pub type Goal =
   | distance   // millimeters of network cable, plus a charge for mounting weight high
   | imbalance  // uneven loads on the strips
 
-pub data Score { faults: Int = 0, disorder: Int = 0, distance: Int = 0, imbalance: Int = 0 }
+// Nothing limits how many devices, links or trays a room has, and these grow with their products.
+pub data Score { faults: i128 = 0, disorder: i128 = 0, distance: i128 = 0, imbalance: i128 = 0 }
 
 pub Score is Ordered
 
-pub fn Score.of(self, goal: Goal) -> Int {
+pub fn Score.of(self, goal: Goal) -> i128 {
   match goal {
     :faults => @faults
     :disorder => @disorder

@@ -8,7 +8,7 @@ test "a total is exact for every goal, however large its parts are" (parts: List
   var total = Score {}
   for part in parts { total.replace_part(Score {}, part.score()) }
   for goal in Goal.all {
-    expect total.of(goal) == parts.sum(part => i128(part.score().of(goal)))
+    expect total.of(goal) == parts.sum(part => part.score().of(goal))
   }
 
   for part in parts { total.replace_part(part.score(), Score {}) }
@@ -19,5 +19,5 @@ test "20 million cables that each fall short by 20 million trays can be scored" 
   part = Score { faults: Fault.too_far(0, 20_000_000 * 2_000_000).severity() }
   var total = Score {}
   for _ in 0..20_000_000 { total.replace_part(Score {}, part) }
-  expect total.faults == i128(part.faults) * 20_000_000
+  expect total.faults == part.faults * 20_000_000
 }

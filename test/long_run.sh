@@ -13,8 +13,8 @@ awk -v trays=1000000 -v bundles=930 'BEGIN {
   }
   ports = "10000xf"
   for (b = 1; b < bundles; b++) ports = ports ",10000xf"
-  print "device x height=1U weight=1kg power=0W ports=" ports
-  print "device y height=1U weight=1kg power=0W ports=" ports
+  print "device x height=1U weight=1kg power=0W rack=P0 ports=" ports
+  print "device y height=1U weight=1kg power=0W rack=P" trays " ports=" ports
   for (b = 0; b < bundles; b++) print "link x y type=f count=10000"
 }' | "$PROGRAM" > plan 2> err || code=$?
 
