@@ -96,7 +96,7 @@ and that the reader is given the whole file.
 - The planner only decides that "no layout is possible" if no plan at all would pass the check
   (src/needs.stet). The reasons that it lists are only tested, and so is that the check asks for no
   more than the rules above.
-- A room in which both halves of a pair are pinned to one rack is always called impossible.
+- The planner always decides so if both halves of a pair are pinned to one rack.
 - The reader accepts no room in which two trays join the same points, so the points that a route
   passes fit only one run of trays. That their names are printed rightly is only tested.
 - For a given route or outlet, the planner never asks for more length than the check does. The stock

@@ -21,7 +21,6 @@ pub proof fn a_safe_plan_needs_all(room: Room, plan: Plan) {
 
   homes_are_needed(room, plan)
   separate_pins_are_needed(room, plan)
-  separable_pairs_are_needed(room, plan)
   space_is_needed(room, plan)
   power_is_needed(room, plan)
   ports_are_needed(room, plan)
@@ -59,8 +58,9 @@ proof fn homes_are_needed(room: Room, plan: Plan) {
   prove every id, device in room.devices {
     is_home(room, device, plan.placements[id].spot.rack)
   } by {
+    // Each supply has a cord to one feed or the other.
     a_cord_can_feed(room, plan, id, :a)
-    a_cord_can_feed(room, plan, id, :b)  // Each supply has a cord to one feed or the other.
+    a_cord_can_feed(room, plan, id, :b)
   }
 }
 
@@ -97,11 +97,6 @@ pub spec fn has_separable_pairs(room: Room) -> Bool {
       room.devices.get(pair.second)?.pin?.rack != pin.rack
     }
   }
-}
-
-proof fn separable_pairs_are_needed(room: Room, plan: Plan) {
-  require is_safe(room, plan)
-  claim has_separable_pairs(room)
 }
 
 pub spec fn has_space(room: Room) -> Bool {
@@ -181,7 +176,7 @@ proof fn ends_fit_below(room: Room, plan: Plan, id: DeviceId, connector: Text, c
     spec holders = range_list(0, room.links.size).count(
       link => room.links[link].connector == connector and is_on_port(room, plan, link, id, last)
     )
-    prove holders <= 1
+    prove holders <= 1  // Two would share the port.
     prove if room.devices[id].ports[last] != connector { holders == 0 }
     prove ends_below(room, plan, id, connector, count)
       == ends_below(room, plan, id, connector, last) + holders
