@@ -7,28 +7,41 @@ None.
 1. Every device has its own space inside a rack, where it was pinned if it was, and no rack carries more than it's rated for.
 2. No outlet or port is used twice, every supply has a cord, and every plug fits its socket.
 3. Whichever feed fails, every dual-supply device stays on, and no feed or power strip is overloaded.
-4. Every cable and cord is a stock length that covers its real path, slack included. A printed route means just one run of trays.
+4. Every cable and cord covers its real path, slack included, and is a stock length unless it's kept. A printed route means just one run of trays.
 5. Losing one rack or one feed never takes out both halves of a redundant pair.
-6. The shopping list has exactly the cables and cords that the plan uses.
+6. The shopping list has exactly the cables and cords that the plan uses and that aren't kept. With `--keep`, those are the ones under "Put in".
 7. The printed text says just what the checked plan does.
-8. "No layout is possible" is only said of a room that has none. Meeting a limit exactly is allowed.
+8. "No layout is possible" is only said of a room that has none, with what's kept left as it is. Meeting a limit exactly is allowed.
 9. A room within the limits that README.md lists never stops with an overflow.
+10. Whatever stays is in the plan exactly as recorded, and rules 1 to 5 cover the whole room, old and new. If what stays breaks one of them by itself, that's said before any search.
+11. Keeping a record just saved for the same room succeeds with any seed, takes out nothing, puts in nothing, and saves the same record.
+12. The file that `--save` names holds the whole record of the plan, or stays as it was.
 
 ## Other rules that a user would notice
 - A redundant pair is a hard rule. If it can't be split across two racks, no plan is printed. If both halves are pinned to one rack, that's said before any search, once for each such `pair` line, in the order of the file.
 - A device with one supply goes dark with its feed, and the plan names it. It counts against that feed's capacity. If both halves of a pair have one supply, they go on different feeds.
 - Capacities are continuous ratings, and aren't derated. A feed or a strip may be loaded right up to the watts that the file gives.
-- Trays don't fill up, so each cable takes the shortest route.
+- Trays don't fill up, so each new cable takes the shortest route.
 - The search may miss a layout, or a better stacking, so long as it says so.
-- A rack is filled from the bottom, heaviest first, around any pinned devices. That only gives way when the search finds no other way to fit and reach, and then the plan has a note. Even then, a device moves down into free units, or under a lighter one that it stands on, as far as every cable and cord allows. It never goes below a heavier one to do so.
+- A rack is filled from the bottom, heaviest first, around any pinned or kept devices. That only gives way when the search finds no other way to fit and reach, and then the plan has a note. Even then, a device moves down into free units, or under a lighter one that it stands on, as far as every cable and cord allows. It never goes below a heavier one to do so.
 - So a switch isn't put at the top of its rack unless it's pinned there, or its cables need it.
 - In choosing racks, raising 10 kg by a meter counts as much as a meter of network cable.
 - Where nothing else decides, strips are loaded in proportion to their capacities.
 - A device is only plugged into strips in its own rack. Strips take no rack units, and their outlets are evenly spaced and numbered from 1 at the bottom.
 - A socket may be at any height on its device, so a path is measured to the device's far edge. The path and its slack are rounded up to a millimeter once, at the end, and the shortest stock length that covers them is bought.
-- Links take each device's lowest free ports of their connector, in the order of the file. A repeated `link` line adds cables, and a repeated `stock` line adds lengths.
+- New cables take each device's lowest ports of their connector that kept cables leave free, in the order of the file. A repeated `link` line adds cables, and a repeated `stock` line adds lengths.
 - Trays are overhead, and a route may pass over other racks without dropping into them.
 - Lengths are exact to the millimeter and weights to the gram, and anything finer is refused.
 - The limit on a count is for one number, so several `link` lines, or several groups in `ports=` or `outlets=`, may add up to more.
 - An unknown setting is refused, so a misspelled limit can't be ignored.
 - Lines end with LF or CR LF. Any other line break inside a line is refused, so a comment can't hide the statement after it.
+- A recorded device that's still in the room stays, with all of its cords. So a cord too many, a second one to a feed, or one whose outlet no longer fits is a broken rule (exit 1), and isn't taken out.
+- Each recorded cable, in the record's order, serves the first unserved link between its devices, either way round, that has its ports' connector. It's then printed and saved in the link's direction. One that's taken out is listed in the record's direction.
+- A cable's stops run from its first device's rack to its second's. Real trays that lead anywhere else, or the other way, are a broken rule (exit 1). A single stop is malformed (exit 2).
+- A recorded `at=` that leaves a device sticking out of its rack is a broken rule (exit 1). As in a room file, one above 1,000,000 is malformed. The number of an outlet or a port has no limit, since their groups may add up to any number.
+- A line that's taken out may name racks, strips, outlets, stops and trays that the room lacks.
+- Of several mistakes in a record, a malformed line is reported first, and otherwise the earliest.
+- If what stays breaks rules, all of those are listed, and nothing about what's new.
+- A missing `--keep` file is refused, even if `--save` names it too.
+- The record is saved after the plan is printed, and not at all if printing fails, so it never gets ahead of a "Put in" list that nobody saw.
+- `--save` refuses (exit 2) to replace the room file that the command line names.
