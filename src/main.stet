@@ -4,6 +4,7 @@ import io
 import ./planner { NoPlan }
 import ./promises  // Nothing calls these, but importing them has them proved with the program.
 import ./reader
+import ./records
 import ./report
 import ./safety
 import ./search { Effort }
@@ -16,9 +17,10 @@ data Options {
   file: cli.FileOrDash?,
   seed: Int = 1,       // another number may give another layout
   effort: Effort = 1,  // search N times as long
+  save: cli.File?,     // write a record of the whole plan to this file
 }
 
-Options is cli.Cli { file as "FILE" }
+Options is cli.Cli { file as "FILE", save as "--save FILE" }
 
 const command = "rack-layout"
 
@@ -39,6 +41,7 @@ fn main() -> u8 {
   }
 
   options = cli.read<Options>(command) catch e { return cli.report(e) }
+  if would_replace_room(options) { return complain(2, "--save names the room file") }
   bytes = io.reader_or_stdin(options.file?.path()).read_all() catch e { return complain(2, "{e}") }
   text = bytes.utf8() else return complain(2, "the room file isn't UTF-8 text")
   room = reader.read_room(text) catch mistake { return complain(2, mistake_text(mistake)) }
@@ -50,7 +53,22 @@ fn main() -> u8 {
     return complain(3, "the output is incomplete: {e}")
   }
 
+  // This comes last, or the record could get ahead of a plan that nobody saw.
+  if options.save is some(file) {
+    io.save(file.path(), records.record_of(room, plan)) catch e {
+      return complain(3, "the record wasn't saved: {e}")
+    }
+  }
+
   0
+}
+
+fn would_replace_room(options: Options) -> Bool {
+  room = options.file?.path() else return false
+  record = options.save?.path() else return false
+
+  // A path that can't be looked at is reported when it's read or written.
+  io.is_same_file(room, record) catch _ { false }
 }
 
 fn mistake_text(mistake: Mistake) -> Text {

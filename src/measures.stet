@@ -49,6 +49,9 @@ pub fn weight_text(grams: Int) -> Text { "{thousandths_text(grams)} kg" }
 
 pub fn length_text(millimeters: Int) -> Text { "{thousandths_text(millimeters)} m" }
 
+// A length as a file gives it.
+pub fn length_word(millimeters: Int) -> Text { "{thousandths_text(millimeters)}m" }
+
 fn thousandths_text(count: Int) -> Text { Thousandths.units(count).text().without_trailing_zeros() }
 
 test "a quantity needs its unit, and is read exactly" {

@@ -3,7 +3,7 @@ import unicode
 import ./front_views
 import ./measures { length_text }
 import ./plans { Plan }
-import ./rooms { DeviceId, Feed, Point, RackId, Room, StripId, TrayId }
+import ./rooms { DeviceId, Feed, RackId, Room, StripId, TrayId }
 import ./safety
 import ./shopping
 import ./stacking
@@ -122,14 +122,8 @@ fn cable_table(room: Room, plan: Plan) -> Text {
 }
 
 fn route_text(room: Room, start: RackId, route: [TrayId]) -> Text {
-  var point = Point.rack(start), text = room.name_of(point)
-  if route.is_empty() { return "within {text}" }
-  for tray in route {
-    point = room.trays[tray].far_end(point) else panic("a safe plan's routes are unbroken")
-    text.add(" > {room.name_of(point)}")
-  }
-
-  text
+  stops = room.stops_along(start, route).join(" > ")
+  if route.is_empty() { "within {stops}" } else { stops }
 }
 
 fn shopping_list(room: Room, plan: Plan) -> Text {

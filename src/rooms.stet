@@ -146,6 +146,17 @@ pub fn Tray.far_end(self, start: Point) -> Point? {
   if start == @from { @to } else if start == @to { @from } else { none }
 }
 
+// The names of the points that a route passes, including the racks at its ends.
+pub fn Room.stops_along(self, start: RackId, route: [TrayId]) -> List<Text> {
+  var point = Point.rack(start), stops: List<Text> = [@name_of(point)]
+  for tray in route {
+    point = @trays[tray].far_end(point) else panic("a safe plan's routes are unbroken")
+    stops.push(@name_of(point))
+  }
+
+  stops
+}
+
 // Whether someone who's told to go from one point to the next has only one tray to choose from.
 pub spec fn has_one_tray_per_hop(room: Room) -> Bool {
   every id, tray in room.trays {

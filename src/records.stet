@@ -1,0 +1,70 @@
+// The record of what's installed, with a line for each device, cord and cable. It goes by names,
+// since it may tell of things that the room no longer has.
+import ./measures { Millimeters, length_word }
+import ./plans { Cord, Plan }
+import ./rooms { Device, Feed, Room, Spot }
+
+// Outlets and ports count from 0 here, and from 1 when they're written.
+pub data MountEntry { device: Text, rack: Text, bottom: Int }
+pub data CordEntry { device: Text, strip: Text, outlet: Size, length: Millimeters }
+pub data CableEntry { from: End, to: End, stops: List<Text>, length: Millimeters }
+pub data End { device: Text, port: Size }
+
+pub type Entry = mounted(MountEntry) | cord(CordEntry) | cable(CableEntry)
+
+pub fn write(entries: [Entry]) -> Text { entries.map(entry => "{line_for(entry)}\n").join("") }
+
+fn line_for(entry: Entry) -> Text {
+  match entry {
+    :mounted(mount) => "mounted {mount.device} rack={mount.rack} at={mount.bottom}"
+    :cord(cord) => {
+      socket = "strip={cord.strip} outlet={cord.outlet + 1}"
+      "cord {cord.device} {socket} length={length_word(cord.length)}"
+    }
+    :cable(cable) => {
+      names = ([cable.from.device, cable.to.device] + cable.stops).join(" ")
+      ports = "{cable.from.port + 1},{cable.to.port + 1}"
+      "cable {names} ports={ports} length={length_word(cable.length)}"
+    }
+  }
+}
+
+// The record of a whole plan.
+pub fn record_of(room: Room, plan: Plan) -> Text {
+  var entries = List<Entry>()
+  for id, device in room.devices {
+    placement = plan.placements[id]
+    entries.push(mount_entry(room, device, placement.spot))
+    for feed in Feed.all {
+      if placement.cord(feed) is some(cord) { entries.push(cord_entry(room, device, cord)) }
+    }
+  }
+
+  for id in 0..room.links.size { entries.push(cable_entry(room, plan, id)) }
+  write(entries)
+}
+
+fn mount_entry(room: Room, device: Device, spot: Spot) -> Entry {
+  :mounted(MountEntry {
+    device: device.name,
+    rack: room.racks[spot.rack].name,
+    bottom: spot.bottom,
+  })
+}
+
+fn cord_entry(room: Room, device: Device, cord: Cord) -> Entry {
+  strip = room.strips[cord.strip].name
+  :cord(CordEntry { device: device.name, strip, outlet: cord.outlet, length: cord.length })
+}
+
+fn cable_entry(room: Room, plan: Plan, id: Size) -> Entry {
+  link = room.links[id]
+  cable = plan.cables[id]
+  start = plan.placements[link.from].spot.rack
+  :cable(CableEntry {
+    from: End { device: room.devices[link.from].name, port: cable.from_port },
+    to: End { device: room.devices[link.to].name, port: cable.to_port },
+    stops: if cable.route.is_empty() { [] } else { room.stops_along(start, cable.route) },
+    length: cable.length,
+  })
+}
