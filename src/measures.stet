@@ -30,6 +30,9 @@ pub fn parse_watts(text: Str) -> Watts? { Watts.of(try parse_whole(text, "W")) }
 
 pub fn parse_number(text: Str) -> Number? { Number.of(try parse_whole(text)) }
 
+// Sockets are written from 1, and kept from 0. Their groups may add up to more than `max_number`.
+pub fn parse_socket(text: Str) -> Size? { Size.of((try parse_whole(text)) - 1) }
+
 pub fn parse_weight(text: Str) -> Grams? { Grams.of(try parse_thousandths(text, "kg")) }
 
 pub fn parse_length(text: Str) -> Millimeters? { Millimeters.of(try parse_thousandths(text, "m")) }

@@ -43,6 +43,7 @@ fn Reader.add(edit self, edit statement: Statement) {
     :pair => @add_pair(statement)
     :stock => @add_stock(statement)
     :cabling => @set_cabling(edit statement)
+    :mounted | :cord | :cable => panic("a room file is only parsed into its own statements")
   }
 }
 

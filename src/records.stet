@@ -3,6 +3,7 @@
 import ./measures { Millimeters, length_word }
 import ./plans { Cord, Plan }
 import ./rooms { Device, Feed, Room, Spot }
+import ./statements { Statement }
 
 // Outlets and ports count from 0 here, and from 1 when they're written.
 pub data MountEntry { device: Text, rack: Text, bottom: Int }
@@ -11,6 +12,61 @@ pub data CableEntry { from: End, to: End, stops: List<Text>, length: Millimeters
 pub data End { device: Text, port: Size }
 
 pub type Entry = mounted(MountEntry) | cord(CordEntry) | cable(CableEntry)
+
+pub data Line { number: Int, entry: Entry }
+
+// Only refuses a line that's malformed, whatever the other lines and the room may say.
+pub fn read_record(text: Str) -> List<Line> {
+  var lines = List<Line>(), found = statements.parse(text, :record)
+  for edit statement in found {
+    entry: Entry = match statement.keyword {
+      :mounted => :mounted(read_mount(edit statement))
+      :cord => :cord(read_cord(edit statement))
+      :cable => :cable(read_cable(edit statement))
+      else => panic("a record is only parsed into its own statements")
+    }
+
+    statement.finish()
+    lines.push(Line { number: statement.line, entry })
+  }
+
+  lines
+}
+
+fn read_mount(edit statement: Statement) -> MountEntry {
+  MountEntry {
+    device: statement.name(),
+    rack: statement.text("rack"),
+    bottom: statement.number("at"),
+  }
+}
+
+fn read_cord(edit statement: Statement) -> CordEntry {
+  CordEntry {
+    device: statement.name(),
+    strip: statement.text("strip"),
+    outlet: statement.socket("outlet"),
+    length: statement.length("length"),
+  }
+}
+
+fn read_cable(edit statement: Statement) -> CableEntry {
+  words = copy statement.words
+  [from, to, ..] = words else fail statement.mistake("cable takes two devices, and then its stops")
+  if from == to { fail statement.mistake("cable takes two different devices") }
+  stops = words[2..]
+  if stops.size == 1 {
+    fail statement.mistake("a route has at least two stops, or none within a rack")
+  }
+
+  ports = statement.two_sockets("ports")
+  CableEntry {
+    from: End { device: from, port: ports.0 },
+    to: End { device: to, port: ports.1 },
+    stops,
+    length: statement.length("length"),
+  }
+}
 
 pub fn write(entries: [Entry]) -> Text { entries.map(entry => "{line_for(entry)}\n").join("") }
 

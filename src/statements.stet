@@ -1,12 +1,29 @@
-// The syntax of a room file. Each line is a statement, such as `tray R1 R2 length=0.6m`: a keyword,
-// some words and some settings. The reader module gives them their meaning.
+// The syntax of a room file and of a record. Each line is a statement, such as
+// `tray R1 R2 length=0.6m`: a keyword, some words and some settings. The reader and records modules
+// give them their meaning.
 import unicode
 import ./measures { Count, Grams, Millimeters, Number, Percent, Units, Watts }
 
-// Statements are read in this order, so each kind may only use the names of earlier kinds.
-pub type Keyword = feed | rack | strip | junction | tray | device | link | pair | stock | cabling
+pub type FileKind = room | record
 
-// Something that's wrong in a room file. It has no line if it's about the whole file.
+// A room's statements are read in this order, so each kind may only use the names of earlier kinds.
+pub table Keyword | file: FileKind {
+  feed            | :room
+  rack            | :room
+  strip           | :room
+  junction        | :room
+  tray            | :room
+  device          | :room
+  link            | :room
+  pair            | :room
+  stock           | :room
+  cabling         | :room
+  mounted         | :record
+  cord            | :record
+  cable           | :record
+}
+
+// Something that's wrong in a file. It has no line if it's about the whole file.
 pub data Mistake { line: Int?, message: Text }
 
 // Reading a setting removes it, so those that are left at the end are unknown.
@@ -17,7 +34,7 @@ pub type Statement {
   settings: Map<Text, Text> = Map(),
 }
 
-pub fn parse(text: Str) -> List<Statement> {
+pub fn parse(text: Str, file: FileKind = :room) -> List<Statement> {
   var statements = List<Statement>()
   for index, line in text.trim_prefix("\u{feff}").lines() {
     if unicode.trim(line).char_list().any(char => looks_like_line_break(char)) {
@@ -27,7 +44,7 @@ pub fn parse(text: Str) -> List<Statement> {
 
     (code, _comment) = line.cut('#')
     words = unicode.words(code).map(word => Text(word))
-    if not words.is_empty() { statements.push(parse_statement(index + 1, words)) }
+    if not words.is_empty() { statements.push(parse_statement(index + 1, words, file)) }
   }
 
   statements
@@ -38,13 +55,13 @@ fn looks_like_line_break(char: Char) -> Bool {
   char is '\r' | '\u{b}' | '\u{c}' | '\u{85}' | '\u{2028}' | '\u{2029}'
 }
 
-fn parse_statement(line: Int, words: [Text]) -> Statement {
+fn parse_statement(line: Int, words: [Text], file: FileKind) -> Statement {
   if words.any(word => word.char_list().any(char => char.is_unsafe_to_print())) {
     fail Mistake { line, message: "there's a control character in this line" }
   }
 
-  keyword = Keyword.from_name(words[0]) else {
-    known = Keyword.all.map(each => each.name).join(", ")
+  keyword = Keyword.all.first_where(each => each.file == file and each.name == words[0]) else {
+    known = Keyword.all.filter(each => each.file == file).map(each => each.name).join(", ")
     fail Mistake { line, message: "a line can't begin with '{words[0]}', only with: {known}" }
   }
 
@@ -128,6 +145,19 @@ pub fn Statement.weight(edit self, key: Str) -> Grams {
 pub fn Statement.length(edit self, key: Str) -> Millimeters {
   text = @text(key)
   measures.parse_length(text) else fail @bad_value(key, text, a_length)
+}
+
+// Reads the number of an outlet or a port, and returns it counting from 0.
+pub fn Statement.socket(edit self, key: Str) -> Size {
+  text = @text(key)
+  measures.parse_socket(text) else fail @bad_value(key, text, "a whole number from 1")
+}
+
+pub fn Statement.two_sockets(edit self, key: Str) -> (Size, Size) {
+  text = @text(key)
+  [some(first), some(second)] = text.split(',').map(number => measures.parse_socket(number))
+    else fail @bad_value(key, text, "two whole numbers from 1, such as 1,5")
+  (first, second)
 }
 
 // Reads a list such as "2xrj45,1xsfp", and returns the connector of each socket in turn.
