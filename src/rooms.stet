@@ -1,11 +1,14 @@
-// A server room and its equipment, as the team describes them.
+// A server room and its equipment, as the team describes them, and what of that is kept as it
+// was installed.
 import ./measures { Grams, Millimeters, Percent, Units, Watts }
+import ./plans { Cable, Cord }
 
 // Each id is an index into the Room's list of that thing.
 pub type RackId = Size
 pub type StripId = Size
 pub type TrayId = Size
 pub type DeviceId = Size
+pub type LinkId = Size
 
 pub table Feed | label: Str {
   a            | "A"
@@ -50,6 +53,8 @@ pub data Device {
   plug: Text,
   ports: List<Text>,  // the connector of each
   pin: Pin?,
+  kept_spot: Spot? = none,
+  kept_cords: List<Cord> = [],  // as recorded, so there may be too few or too many
 }
 
 // The rack that the team has chosen for a device, and perhaps its lowest unit.
@@ -66,6 +71,10 @@ pub fn Device.fixed_spot(self) -> Spot? {
 
 // One network cable.
 pub data Link { from: DeviceId, to: DeviceId, connector: Text }
+
+// A recorded cable, turned to run the way of the link that it serves. `ends` are the first and last
+// of its stops, if it has any.
+pub data KeptCable { cable: Cable, ends: (Point, Point)? }
 
 // Two devices that stand in for each other.
 pub data Pair { first: DeviceId, second: DeviceId }
@@ -87,6 +96,7 @@ pub data Room {
   pairs: List<Pair> = [],
   stock: Map<Text, List<Millimeters>> = Map(),  // the lengths on sale, by connector
   cabling: Cabling = Cabling {},
+  kept_cables: Map<LinkId, KeptCable> = Map(),
 }
 
 pub fn Room.capacity(self, feed: Feed) -> Watts {

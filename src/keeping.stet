@@ -1,0 +1,183 @@
+// Sorts a record into what stays and what goes. Whether what stays is safe is for the planner.
+import ./plans { Cable, Cord }
+import ./records { CableEntry, CordEntry, End, Entry, Line, MountEntry }
+import ./rooms { Device, DeviceId, KeptCable, Link, LinkId, Point, Room, Spot, TrayId }
+import ./statements { Mistake }
+
+// The room with what stays marked in it, and what goes, in the record's order.
+pub data Refit { room: Room, taken_out: List<Entry> }
+
+pub fn keep(room: Room, record: Str) -> Refit {
+  lines = records.read_record(record)
+  var keeper = Keeper(room, lines), taken_out = List<Entry>()
+  for line in lines {
+    stays = keeper.add(line) catch refusal {
+      fail Mistake { line: line.number, message: refusal.message }
+    }
+
+    if not stays { taken_out.push(line.entry) }
+  }
+
+  devices = List.filled_by(room.devices.size, id => {
+    Device { ..room.devices[id], kept_spot: keeper.spots[id], kept_cords: keeper.cords[id] }
+  })
+
+  Refit { room: Room { ..room, devices, kept_cables: keeper.cables }, taken_out }
+}
+
+type Refusal { message: Text }
+
+type Keeper {
+  room: read Room,
+  devices: Map<Text, Size>,
+  racks: Map<Text, Size>,
+  strips: Map<Text, Size>,
+  junctions: Map<Text, Size>,
+  trays: Map<(Point, Point), TrayId> = Map(),
+  mount_lines: Map<Text, Int> = Map(),        // the first line that mounts each device
+  unserved: Map<Link, List<LinkId>> = Map(),  // by `undirected`, from the last link to the first
+
+  // What stays.
+  spots: List<Spot?>,
+  cords: List<List<Cord>>,
+  cables: Map<LinkId, KeptCable> = Map(),
+}
+
+fn Keeper.new(room: Room, lines: [Line]) -> Keeper {
+  var keeper = Keeper {
+    room,
+    devices: ids_by_name(room.devices.map(device => device.name)),
+    racks: ids_by_name(room.racks.map(rack => rack.name)),
+    strips: ids_by_name(room.strips.map(strip => strip.name)),
+    junctions: ids_by_name(room.junctions),
+    spots: List.filled(room.devices.size, none),
+    cords: List.filled(room.devices.size, List<Cord>()),
+  }
+
+  for id, tray in room.trays { keeper.trays[(tray.from, tray.to)] = id }
+  for id, link in reverse room.links {
+    keeper.unserved.get_or_insert(undirected(link), []).push(id)
+  }
+
+  for line in reverse lines {
+    if line.entry is :mounted(mount) { keeper.mount_lines[mount.device] = line.number }
+  }
+
+  keeper
+}
+
+fn ids_by_name(names: [Text]) -> Map<Text, Size> {
+  var ids = Map<Text, Size>()
+  for id, name in names { ids[name] = id }
+  ids
+}
+
+fn undirected(link: Link) -> Link {
+  Link { ..link, from: min(link.from, link.to), to: max(link.from, link.to) }
+}
+
+// This and the three below return whether the thing stays.
+fn Keeper.add(edit self, line: Line) -> Bool {
+  match line.entry {
+    :mounted(mount) => @add_mount(mount, line.number)
+    :cord(cord) => @add_cord(cord)
+    :cable(cable) => @add_cable(cable)
+  }
+}
+
+fn Keeper.add_mount(edit self, mount: MountEntry, line: Int) -> Bool {
+  first = @mount_lines[mount.device]
+  if first != line {
+    fail Refusal { message: "{mount.device} is already mounted on line {first}" }
+  }
+
+  id = @devices.get(mount.device) else return false
+  rack = @racks.get(mount.rack) else fail unknown("rack", mount.rack)
+  @spots[id] = @room.devices[id].spot_at(rack, mount.bottom)
+  true
+}
+
+fn Keeper.add_cord(edit self, cord: CordEntry) -> Bool {
+  id = @mounted_device(cord.device) else return false
+  strip = @strips.get(cord.strip) else fail unknown("strip", cord.strip)
+  if cord.outlet >= @room.strips[strip].outlets.size {
+    fail Refusal { message: "{cord.strip} has no outlet {cord.outlet + 1}" }
+  }
+
+  @cords[id].push(Cord { strip, outlet: cord.outlet, length: cord.length })
+  true
+}
+
+fn Keeper.add_cable(edit self, cable: CableEntry) -> Bool {
+  ends = (@mounted_device(cable.from.device), @mounted_device(cable.to.device))
+  (some(from), some(to)) = ends else return false
+  (connector, other) = (@connector_at(from, cable.from), @connector_at(to, cable.to))
+  if connector != other {
+    fail Refusal {
+      message: "{port_text(cable.from)} is {connector}, but {port_text(cable.to)} is {other}",
+    }
+  }
+
+  edit links = @unserved.get(undirected(Link { from, to, connector })) else return false
+  id = links.pop() else return false
+  kept = @traced(cable)
+  @cables[id] = if @room.links[id].from == from { kept } else { turned_round(kept) }
+  true
+}
+
+// Returns none if the device is no longer in the room.
+fn Keeper.mounted_device(self, name: Str) -> DeviceId? {
+  if not @mount_lines.has(name) { fail Refusal { message: "the record doesn't mount {name}" } }
+  @devices.get(name)
+}
+
+fn Keeper.connector_at(self, id: DeviceId, end: End) -> Text {
+  @room.devices[id].ports.get(end.port)
+    else fail Refusal { message: "{end.device} has no port {end.port + 1}" }
+}
+
+// Follows the cable's stops through the room's trays.
+fn Keeper.traced(self, cable: CableEntry) -> KeptCable {
+  var points = List<Point>(), route = List<TrayId>()
+  for stop in cable.stops { points.push(@point(stop)) }
+  for at in 1..points.size { route.push(@tray_between(points[at - 1], points[at])) }
+  KeptCable {
+    cable: Cable {
+      from_port: cable.from.port,
+      to_port: cable.to.port,
+      route,
+      length: cable.length,
+    },
+    ends: points.last().map(last => (points[0], last)),
+  }
+}
+
+fn Keeper.point(self, name: Str) -> Point {
+  if @racks.get(name) is some(rack) { return :rack(rack) }
+  :junction(@junctions.get(name) else fail unknown("rack or junction", name))
+}
+
+fn Keeper.tray_between(self, one: Point, other: Point) -> TrayId {
+  @trays.get((one, other)) else @trays.get((other, one)) else fail Refusal {
+    message: "there's no tray between {@room.name_of(one)} and {@room.name_of(other)}",
+  }
+}
+
+fn turned_round(kept: KeptCable) -> KeptCable {
+  cable = kept.cable
+  KeptCable {
+    cable: Cable {
+      ..cable,
+      from_port: cable.to_port,
+      to_port: cable.from_port,
+      route: cable.route.reversed(),
+    },
+    ends: kept.ends.map(((first, last)) => (last, first)),
+  }
+}
+
+fn unknown(kind: Str, name: Str) -> Refusal {
+  Refusal { message: "there's no {kind} named {name}" }
+}
+
+fn port_text(end: End) -> Text { "port {end.port + 1} of {end.device}" }
