@@ -34,6 +34,19 @@ pub proof fn a_pinned_device_stays_put(room: Room, plan: Plan, id: DeviceId) {
   }
 }
 
+pub proof fn no_kept_device_is_moved_or_unplugged(room: Room, plan: Plan, id: DeviceId) {
+  require is_safe(room, plan), id < room.devices.size
+  claim if room.devices[id].kept_spot is some(spot) { plan.placements[id].spot == spot }
+  claim every cord in room.devices[id].kept_cords {
+    room.strips.get(cord.strip) is some(strip) and plan.placements[id].cord(strip.feed) == cord
+  }
+}
+
+pub proof fn no_kept_cable_is_changed(room: Room, plan: Plan, id: Size) {
+  require is_safe(room, plan), id < room.links.size
+  claim if room.kept_cables.get(id) is some(kept) { plan.cables[id] == kept.cable }
+}
+
 pub proof fn no_rack_is_overweight(room: Room, plan: Plan, rack: RackId) {
   require is_safe(room, plan), rack < room.racks.size
   claim if room.racks[rack].max_weight is some(limit) {
@@ -58,7 +71,10 @@ pub proof fn a_cord_can_be_bought_and_plugged_in(room: Room, plan: Plan, id: Dev
   spec placement = plan.placements[id]
   spec plug = room.devices[id].plug
 
-  claim if placement.cord(feed) is some(cord) { is_on_sale(room, plug, cord.length) }
+  claim if placement.cord(feed) is some(cord) {
+    is_on_sale(room, plug, cord.length) or room.devices[id].kept_cords.has(cord)
+  }
+
   claim if placement.cord(feed) is some(cord) {
     room.strips.get(cord.strip) is some(strip)
       and strip.rack == placement.spot.rack
@@ -73,7 +89,7 @@ pub proof fn a_cable_can_be_bought_and_plugged_in(room: Room, plan: Plan, id: Si
   spec link = room.links[id]
   spec cable = plan.cables[id]
 
-  claim is_on_sale(room, link.connector, cable.length)
+  claim is_on_sale(room, link.connector, cable.length) or room.kept_cables.has(id)
   claim has_socket(room.devices[link.from].ports, cable.from_port, link.connector)
   claim has_socket(room.devices[link.to].ports, cable.to_port, link.connector)
 }

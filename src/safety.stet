@@ -2,7 +2,7 @@
 // and the finished plan, and deliberately calls none of the code that makes plans.
 import ./measures { Millimeters }
 import ./plans { Cable, Cord, Placement, Plan }
-import ./rooms { Device, DeviceId, Feed, Link, Point, RackId, Room, Spot, TrayId }
+import ./rooms { Device, DeviceId, Feed, Link, LinkId, Point, RackId, Room, Spot, TrayId }
 
 pub fn is_safe(room: Room, plan: Plan) -> Bool {
   plan.placements.size == room.devices.size
@@ -13,6 +13,7 @@ pub fn is_safe(room: Room, plan: Plan) -> Bool {
     and pairs_are_apart(room, plan)
     and ports_are_sound(room, plan)
     and everything_reaches(room, plan)
+    and kept_things_stay(room, plan)
 }
 
 fn devices_fit(room: Room, plan: Plan) -> Bool {
@@ -147,7 +148,7 @@ pub spec fn is_on_port(room: Room, plan: Plan, cable: Int, device: Int, port: In
 }
 
 fn everything_reaches(room: Room, plan: Plan) -> Bool {
-  every id, link in room.links { cable_reaches(room, plan, link, plan.cables[id]) }
+  every id in 0..room.links.size { cable_reaches(room, plan, id) }
     and every id, placement in plan.placements {
       cord_reaches(room, room.devices[id], placement.spot, placement.cord_a)
         and cord_reaches(room, room.devices[id], placement.spot, placement.cord_b)
@@ -162,10 +163,13 @@ fn cord_reaches(room: Room, device: Device, spot: Spot, plugged: Cord?) -> Bool 
   cord = plugged else return true
   level = room.strips[cord.strip].unit_of(cord.outlet)
   path = room.cabling.lead * millimeter + farthest(spot, Spot { ..spot, bottom: level, top: level })
-  room.stock_of(device.plug).has(cord.length) and covers(room, cord.length, path)
+  (device.kept_cords.has(cord) or room.stock_of(device.plug).has(cord.length))
+    and covers(room, cord.length, path)
 }
 
-fn cable_reaches(room: Room, plan: Plan, link: Link, cable: Cable) -> Bool {
+fn cable_reaches(room: Room, plan: Plan, link_id: LinkId) -> Bool {
+  link = room.links[link_id]
+  cable = plan.cables[link_id]
   from = plan.placements[link.from].spot
   to = plan.placements[link.to].spot
   if not leads_between(room, cable.route, from.rack, to.rack) { return false }
@@ -176,7 +180,7 @@ fn cable_reaches(room: Room, plan: Plan, link: Link, cable: Cable) -> Bool {
     to_tray(room, from) + to_tray(room, to)
   }
 
-  room.stock_of(link.connector).has(cable.length)
+  (room.kept_cables.has(link_id) or room.stock_of(link.connector).has(cable.length))
     and covers(room, cable.length, level * millimeter + vertical)
 }
 
@@ -217,4 +221,27 @@ fn to_tray(room: Room, spot: Spot) -> Int {
 
 fn covers(room: Room, length: Millimeters, path: Int) -> Bool {
   i128(length) * millimeter * 100 >= i128(path) * (100 + room.cabling.slack_percent)
+}
+
+fn kept_things_stay(room: Room, plan: Plan) -> Bool {
+  every id, device in room.devices { device_stays(device, plan.placements[id]) }
+    and every id in 0..room.links.size { cable_stays(room, plan, id) }
+}
+
+fn device_stays(device: Device, placement: Placement) -> Bool {
+  if device.kept_spot is some(spot) and placement.spot != spot { return false }
+
+  // One cord of the plan can't stand for two that are recorded alike.
+  every at, cord in device.kept_cords {
+    (placement.cord_a == cord or placement.cord_b == cord)
+      and every earlier in 0..at { device.kept_cords[earlier] != cord }
+  }
+}
+
+fn cable_stays(room: Room, plan: Plan, id: LinkId) -> Bool {
+  kept = room.kept_cables.get(id) else return true
+  from = Point.rack(plan.placements[room.links[id].from].spot.rack)
+  to = Point.rack(plan.placements[room.links[id].to].spot.rack)
+  plan.cables[id] == kept.cable
+    and if from == to { kept.ends is none } else { kept.ends == (from, to) }
 }

@@ -1,4 +1,5 @@
-import ./samples { room_with }
+import ./records
+import ./samples { room_with, with_kept }
 
 // Every capacity here is exactly used up by the plan below.
 const room = Room {
@@ -134,4 +135,32 @@ test "a cable within a rack stays out of the trays, even if it's long enough for
     route: [0, 0],
     length: 4718,
   })
+}
+
+const good_record = records.record_of(room, good)
+
+test "whatever is kept has to be in the plan as it's recorded" {
+  expect is_safe(with_kept(room, good_record), good)
+
+  (planned, recorded) = each(
+    ("sw1 rack=R1 at=3", "sw1 rack=R1 at=4"),
+    ("sw1 rack=R1", "sw1 rack=R2"),
+    ("strip=B1 outlet=1", "strip=B1 outlet=2"),
+    ("strip=B2", "strip=A2"),
+    ("outlet=2 length=1m", "outlet=2 length=2m"),
+    ("mounted sw1", "cord db strip=B1 outlet=1 length=1m\nmounted sw1"),
+    ("ports=1,1", "ports=1,2"),
+    ("length=2m", "length=3m"),
+    ("R2 J R1", "R2 J R2 J R1"),
+    ("R2 J R1", "R1 J R2"),
+  )
+  expect not is_safe(with_kept(room, good_record.replace(planned, recorded)), good)
+}
+
+test "only what's kept may be out of stock" {
+  bare = Room { ..room, stock: Map() }
+  expect is_safe(with_kept(bare, good_record), good)
+
+  line = each("cord db strip=B1", "cord sw1", "cable db", "cable sw2")
+  expect not is_safe(with_kept(bare, good_record.replace(line, "#")), good)
 }
