@@ -23,7 +23,7 @@ pub data Fitting {
   score: Score = Score {},
 }
 
-// The outlets of one strip that take the same plug.
+// The outlets of one strip that take the same plug, and have no kept cord in them.
 type Bank { strip: StripId, plug: Text, outlets: List<Outlet> }
 
 // A rack's strips and outlets, which are looked up once because the search refits it many times.
@@ -31,10 +31,13 @@ pub type Fitter { rack: RackId, strips: List<StripId>, banks: List<Bank> }
 
 pub fn Fitter.new(room: Room, rack: RackId) -> Fitter {
   strips = room.strips_in(rack)
+  kept = room.devices.flat_map(device => device.kept_cords)
   var banks = List<Bank>()
   for strip in strips {
+    taken = Set.of(kept.filter(cord => cord.strip == strip).map(cord => cord.outlet))
     for plug in Set.of(room.strips[strip].outlets) {
-      banks.push(Bank { strip, plug, outlets: sockets.outlets_for(room.strips[strip], plug) })
+      outlets = sockets.outlets_for(room.strips[strip], plug)
+      banks.push(Bank { strip, plug, outlets: outlets.filter(each => not taken.has(each.index)) })
     }
   }
 
@@ -56,9 +59,17 @@ pub fn Fitter.fit(self, room: Room, choices: [Choice], members: [DeviceId]) -> F
 }
 
 fn fixed_devices(room: Room, members: [DeviceId]) -> List<Mounted> {
-  members
-    .filter_map(id => room.devices[id].fixed_spot().map(spot => mounted_at(id, spot)))
-    .sorted_by(each => each.placement.spot.bottom)
+  members.filter_map(id => fixed_device(room, id)).sorted_by(each => each.placement.spot.bottom)
+}
+
+// A kept device comes with its cords.
+fn fixed_device(room: Room, id: DeviceId) -> Mounted? {
+  var mounted = mounted_at(id, try room.devices[id].fixed_spot())
+  for cord in room.devices[id].kept_cords {
+    mounted.placement.set_cord(room.strips[cord.strip].feed, cord)
+  }
+
+  mounted
 }
 
 fn mounted_at(id: DeviceId, spot: Spot) -> Mounted { Mounted { id, placement: Placement { spot } } }
@@ -91,7 +102,8 @@ fn Fitting.plug_in(edit self, room: Room, choices: [Choice], bank: Bank) {
   var users = List<Int>()
   for at, each in @mounted {
     is_on_strip = choices[each.id].hookup.on(strip.feed) == bank.strip
-    if is_on_strip and room.devices[each.id].plug == bank.plug { users.push(at) }
+    if not is_on_strip or each.placement.cord(strip.feed) is not none { continue }
+    if room.devices[each.id].plug == bank.plug { users.push(at) }
   }
 
   if users.is_empty() { return }
@@ -106,10 +118,7 @@ fn Fitting.plug_in(edit self, room: Room, choices: [Choice], bank: Bank) {
 
     needed = lengths.cord_needs(room, spots[index], strip.unit_of(outlet))
     length = lengths.shortest_in_stock(stock, needed) else panic("the longest cord reaches")
-    match strip.feed {
-      :a => @mounted[at].placement.cord_a = Cord { strip: bank.strip, outlet, length }
-      :b => @mounted[at].placement.cord_b = Cord { strip: bank.strip, outlet, length }
-    }
+    @mounted[at].placement.set_cord(strip.feed, Cord { strip: bank.strip, outlet, length })
   }
 }
 

@@ -32,7 +32,10 @@ pub fn first_racks(room: Room, racks_for: [List<RackId>]) -> List<RackId> {
 // Merges along the shortest cables and the thickest bundles first, while a group still fits a rack.
 fn Grouper.groups(self) -> List<List<DeviceId>> {
   var counts = Map<rooms.Link, Int>()
-  for link in @room.links { counts.increment(link) }
+  for id, link in @room.links {
+    if not @room.kept_cables.has(id) { counts.increment(link) }
+  }
+
   bundles =
     counts.entry_list().sorted_by(each => (@room.longest_in_stock(each.key.connector), -each.value))
   var sets = graph.UnionFind(), groups = @room.device_ids().map(id => List.filled(1, id))

@@ -2,7 +2,7 @@
 // one of these, and they're proved here of every room that has a safe plan.
 import ./packing
 import ./plans { Plan }
-import ./rooms { Device, DeviceId, Feed, Link, Room }
+import ./rooms { Device, DeviceId, Feed, Link, RackId, Room }
 import ./safety { is_on_port, is_safe }
 
 pub spec fn has_all(room: Room) -> Bool {
@@ -39,15 +39,19 @@ pub spec fn is_home(room: Room, device: Device, id: Int) -> Bool {
   device.height <= rack.height
     and (if rack.max_weight is some(limit) { device.weight <= limit })
     and (if device.pin is some(pin) { pin.rack == id })
+    and (if device.kept_spot is some(spot) { spot.rack == id })
     and device.supplies <= Int(can_feed(room, device, id, :a)) + Int(can_feed(room, device, id, :b))
 }
 
 pub spec fn can_feed(room: Room, device: Device, rack: Int, feed: Feed) -> Bool {
-  any strip in room.strips {
+  any id, strip in room.strips {
     strip.rack == rack
       and strip.feed == feed
       and device.power <= strip.capacity
       and strip.outlets.has(device.plug)
+      and every cord in device.kept_cords {
+        cord.strip == id or (device.supplies == 2 and room.strips.get(cord.strip)?.feed != feed)
+      }
   }
 }
 
@@ -78,11 +82,23 @@ pub spec fn has_separate_pins(room: Room) -> Bool {
 }
 
 spec fn pins_clash(one: Device, other: Device) -> Bool {
-  one.pin?.rack == other.pin?.rack
-    and one.pin?.bottom is some(first)
-    and other.pin?.bottom is some(second)
-    and first < second + other.height
-    and second < first + one.height
+  held_rack(one) == held_rack(other)
+    and held_units(one) is some(first)
+    and held_units(other) is some(second)
+    and first.0 <= second.1
+    and second.0 <= first.1
+}
+
+// A kept device counts as pinned where it is.
+spec fn held_rack(device: Device) -> RackId? {
+  if device.kept_spot is some(spot) { spot.rack } else { device.pin?.rack }
+}
+
+// Its lowest and highest units.
+spec fn held_units(device: Device) -> (Int, Int)? {
+  if device.kept_spot is some(spot) { return (spot.bottom, spot.top) }
+  bottom = try device.pin?.bottom
+  (bottom, bottom + device.height - 1)
 }
 
 proof fn separate_pins_are_needed(room: Room, plan: Plan) {
@@ -93,8 +109,9 @@ proof fn separate_pins_are_needed(room: Room, plan: Plan) {
 // No rack is the one that both halves of a pair are pinned to.
 pub spec fn has_separable_pairs(room: Room) -> Bool {
   every pair in room.pairs {
-    if room.devices.get(pair.first)?.pin is some(pin) {
-      room.devices.get(pair.second)?.pin?.rack != pin.rack
+    if room.devices.get(pair.first) is some(first)
+        and room.devices.get(pair.second) is some(second) {
+      held_rack(first) is none or held_rack(first) != held_rack(second)
     }
   }
 }
@@ -184,8 +201,10 @@ proof fn ends_fit_below(room: Room, plan: Plan, id: DeviceId, connector: Text, c
 }
 
 pub spec fn has_stock(room: Room) -> Bool {
-  every link in room.links { is_sold(room, link.connector) }
-    and every device in room.devices { device.supplies == 0 or is_sold(room, device.plug) }
+  every id, link in room.links { room.kept_cables.has(id) or is_sold(room, link.connector) }
+    and every device in room.devices {
+      device.supplies <= device.kept_cords.size or is_sold(room, device.plug)
+    }
 }
 
 pub spec fn is_sold(room: Room, connector: Text) -> Bool {

@@ -3,7 +3,7 @@ import ./drafts { Draft }
 import ./lengths
 import ./needs
 import ./plans { Cable, Plan }
-import ./rooms { Link, Room }
+import ./rooms { LinkId, Room }
 import ./safety
 import ./screening
 import ./search { Effort }
@@ -41,14 +41,16 @@ pub fn plan_room(room: Room, seed: Int = 1, effort: Effort = 1) -> Plan {
   }
 
   ports = sockets.assign_ports(room) catch _ { panic("screening has counted the ports") }
-  cables = List.filled_by(room.links.size, id => cable_for(draft, room.links[id], ports[id]))
+  cables = List.filled_by(room.links.size, id => cable_for(draft, id, ports[id]))
   plan = Plan { placements: draft.placements, cables }
   if not safety.is_safe(room, plan) { panic("a layout with no faults failed the safety check") }
   plan
 }
 
-fn cable_for(draft: Draft, link: Link, ports: (Size, Size)) -> Cable {
+fn cable_for(draft: Draft, id: LinkId, ports: (Size, Size)) -> Cable {
   room = draft.room
+  if room.kept_cables.get(id) is some(kept) { return kept.cable }
+  link = room.links[id]
   from = draft.placements[link.from].spot
   to = draft.placements[link.to].spot
   route = draft.routes.trays(from.rack, to.rack) else panic("a missing route is a fault")

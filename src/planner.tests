@@ -1,4 +1,4 @@
-import ./samples { room_with }
+import ./samples { room_with, with_kept }
 
 fn passive(name: Str, height: Int, kilograms: Int, more: Str = "") -> Text {
   "device {name} height={height}U weight={kilograms}kg power=0W ports=24xsfp {more}"
@@ -188,4 +188,64 @@ test "full racks of servers that short cables tie to their switches" {
   }
 
   expect plan_for([lines.join("\n")]).cables.all(cable => cable.route.is_empty())
+}
+
+fn plan_around(record: [Str], lines: [Str]) -> Plan {
+  plan_room(with_kept(room_with(lines.join("\n")), record.join("\n")))
+}
+
+test "new devices are stacked around kept ones, however badly those are placed" {
+  plan = plan_around(
+    ["mounted light rack=R at=2", "mounted heavy rack=R at=9"],
+    [
+      "rack R height=10U rise=0m",
+      passive("light", 1, 1),
+      passive("heavy", 2, 90),
+      passive("x", 1, 5),
+      passive("y", 2, 20),
+    ],
+  )
+  expect plan.bottoms() == [2, 9, 5, 3]
+}
+
+test "a kept device is never moved to make room" {
+  lines = ["rack R height=3U rise=0m", passive("old", 1, 1), passive("new", 2, 9)]
+  expect plan_around(["mounted old rack=R at=2"], lines) fails :not_found(faults)
+    and faults == ["rack R is 1U too short"]
+}
+
+test "a kept device's missing cord is planned, and no new cord takes a kept one's outlet" {
+  plan = plan_around(
+    ["mounted x rack=R2 at=9", "cord x strip=B2 outlet=1 length=1.8m"],
+    [two_racks, server("x", 50, 2), server("y", 50, 2) + " rack=R2"],
+  )
+  expect plan.placements[0].cord_a == plans.Cord { strip: 2, outlet: 3, length: 1000 }
+  expect plan.placements[0].cord_b == plans.Cord { strip: 3, outlet: 0, length: 1800 }
+  expect plan.placements[1].cord_a?.outlet == 0 and plan.placements[1].cord_b?.outlet == 1
+}
+
+test "the new half of a pair avoids the kept half's rack and feed" {
+  (strip, other) = each(("A1", rooms.Feed.b), ("B1", rooms.Feed.a))
+  record = ["mounted x rack=R1 at=1", "cord x strip={strip} outlet=1 length=1m"]
+  plan = plan_around(record, [two_racks, server("x", 50, 1), server("y", 50, 1), "pair x y"])
+  expect plan.racks() == [0, 1] and plan.placements[1].only_feed() == other
+}
+
+test "a kept cable stays on its long way round, and new ones take the lowest ports left" {
+  mounts = "mounted x rack=R1 at=1\nmounted y rack=R2 at=1"
+  plan = plan_around(
+    [mounts, "cable y x R2 J R1 ports=1,2 length=12m"],
+    [
+      two_racks,
+      "junction J\ntray R1 J length=3m\ntray J R2 length=3m",
+      passive("x", 1, 5),
+      passive("y", 1, 5),
+      "link x y type=sfp count=3",
+    ],
+  )
+  expect plan.cables == [
+    Cable { from_port: 1, to_port: 0, route: [1, 2], length: 12_000 },
+    Cable { from_port: 0, to_port: 1, route: [0], length: 5000 },
+    Cable { from_port: 2, to_port: 2, route: [0], length: 5000 },
+  ]
 }

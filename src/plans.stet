@@ -20,6 +20,13 @@ pub fn Placement.cord(self, feed: Feed) -> Cord? {
   }
 }
 
+pub fn Placement.set_cord(edit self, feed: Feed, cord: Cord) {
+  match feed {
+    :a => @cord_a = cord
+    :b => @cord_b = cord
+  }
+}
+
 // The feed that this device can't run without, if there is one.
 pub fn Placement.only_feed(self) -> Feed? {
   match (@cord_a, @cord_b) {

@@ -64,7 +64,11 @@ pub fn Device.spot_at(self, rack: RackId, bottom: Int) -> Spot {
   Spot { rack, bottom, top: bottom + @height - 1 }
 }
 
+// In both of these, a kept device counts as pinned where it is.
+pub fn Device.fixed_rack(self) -> RackId? { @kept_spot?.rack else @pin?.rack }
+
 pub fn Device.fixed_spot(self) -> Spot? {
+  if @kept_spot is some(spot) { return spot }
   pin = try @pin
   @spot_at(pin.rack, try pin.bottom)
 }

@@ -38,17 +38,23 @@ pub fn hookups(room: Room, device: Device, rack: RackId) -> List<Hookup> {
 
 fn can_mount(room: Room, device: Device, id: RackId) -> Bool {
   rack = room.racks[id]
-  if device.pin is some(pin) and pin.rack != id { return false }
+  if device.fixed_rack() is some(fixed) and fixed != id { return false }
   if rack.max_weight is some(limit) and device.weight > limit { return false }
   device.height <= rack.height
 }
 
+// A kept cord ties its supply to its strip, and only leaves a choice to a second supply.
 fn usable_strips(room: Room, device: Device, rack: RackId, feed: Feed) -> List<StripId> {
   claim if needs.can_feed(room, device, rack, feed) { not result.is_empty() }
 
   room.strips_in(rack).filter(id => {
     strip = room.strips[id]
-    strip.feed == feed and strip.capacity >= device.power and strip.outlets.has(device.plug)
+    strip.feed == feed
+      and strip.capacity >= device.power
+      and strip.outlets.has(device.plug)
+      and device.kept_cords.all(
+        cord => cord.strip == id or (device.supplies == 2 and room.strips[cord.strip].feed != feed)
+      )
   })
 }
 
@@ -84,11 +90,12 @@ fn why_homeless(room: Room, device: Device) -> Text {
   feeds = if device.supplies == 2 { "each feed" } else { "either feed" }
   outlet = "a {device.plug} outlet for {device.power} W on {feeds}"
   fits = room.rack_ids().any(rack => can_mount(room, device, rack))
-  match (device.pin, fits) {
+  held = if device.kept_spot is none { "is pinned to" } else { "is kept in" }
+  match (device.fixed_rack(), fits) {
     (none, false) => "has no rack that can take {size}"
     (none, true) => "fits no rack that has {outlet}"
-    (some(pin), false) => "is pinned to {room.racks[pin.rack].name}, which can't take {size}"
-    (some(pin), true) => "is pinned to {room.racks[pin.rack].name}, which needs {outlet}"
+    (some(rack), false) => "{held} {room.racks[rack].name}, which can't take {size}"
+    (some(rack), true) => "{held} {room.racks[rack].name}, which needs {outlet}"
   }
 }
 
@@ -103,7 +110,7 @@ fn clashing_pins(room: Room) -> List<Text> {
       unit = max(spot.bottom, other.bottom)
       if other.rack == spot.rack and unit <= min(spot.top, other.top) {
         rack = room.racks[spot.rack]
-        found.push("{earlier.name} and {device.name} are both pinned to U{unit} of {rack.name}")
+        found.push("{both_held(earlier, device)} U{unit} of {rack.name}")
       }
     }
   }
@@ -117,13 +124,17 @@ fn pairs_pinned_together(room: Room) -> List<Text> {
   var found = List<Text>()
   for pair in room.pairs {
     (first, second) = (room.devices[pair.first], room.devices[pair.second])
-    if first.pin is some(pin) and second.pin?.rack == pin.rack {
-      rack = room.racks[pin.rack]
-      found.push("the pair {first.name} and {second.name} are both pinned to {rack.name}")
+    if first.fixed_rack() is some(rack) and second.fixed_rack() == rack {
+      found.push("the pair {both_held(first, second)} {room.racks[rack].name}")
     }
   }
 
   found
+}
+
+fn both_held(one: Device, other: Device) -> Text {
+  is_pinned = one.kept_spot is none and other.kept_spot is none
+  "{one.name} and {other.name} {if is_pinned { "are both pinned to" } else { "would both be in" }}"
 }
 
 fn space_shortages(room: Room) -> List<Text> {
@@ -191,7 +202,11 @@ fn port_shortages(room: Room) -> List<Text> {
 fn missing_stock(room: Room) -> List<Text> {
   claim if needs.has_stock(room) { result.is_empty() }
 
-  var connectors = Set.of(room.links.map(link => link.connector))
+  var connectors = Set<Text>()
+  for id, link in room.links {
+    if not room.kept_cables.has(id) { connectors.add(link.connector) }
+  }
+
   for device in room.devices {
     invariant if needs.has_stock(room) {
       every connector: Text {
@@ -199,7 +214,7 @@ fn missing_stock(room: Room) -> List<Text> {
       }
     }
 
-    if device.supplies > 0 { connectors.add(device.plug) }
+    if device.supplies > device.kept_cords.size { connectors.add(device.plug) }
   }
 
   connectors.keys()

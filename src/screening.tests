@@ -1,4 +1,4 @@
-import ./samples { room_with }
+import ./samples { room_with, with_kept }
 
 const one_rack = """
   rack R height=4U rise=0m max-weight=50kg
@@ -129,4 +129,28 @@ test "a room that's exactly at a limit isn't refused" {
     "link y x type=sfp",
     "stock sfp 2m",
   ]) == []
+}
+
+fn obstacles_around(record: Str, lines: [Str]) -> List<Text> {
+  obstacles(with_kept(room_with("{one_rack}\n{lines.join("\n")}"), record))
+}
+
+test "a kept device clashes with a kept or a pinned one, and isn't said to be pinned" {
+  (pin, mount) = each(("rack=R at=2", ""), ("", "mounted y rack=R at=2"))
+  expect obstacles_around("mounted x rack=R at=1\n{mount}", [
+    "rack S height=4U rise=0m",
+    "device x height=2U weight=1kg power=0W",
+    "device y {small} power=0W {pin}",
+    "pair x y",
+  ]) == ["x and y would both be in U2 of R", "the pair x and y would both be in R"]
+}
+
+test "a kept device's missing cord needs an outlet and stock, and its kept one doesn't" {
+  record = "mounted x rack=R at=1\ncord x strip=A3 outlet=1 length=2m"
+  strip = "strip A3 rack=R feed=A capacity=9W outlets=1xC7"
+  expect obstacles_around(record, [strip, "device x {small} power=5W plug=C7 supplies=1"]) == []
+  expect obstacles_around(record, [strip, "device x {small} power=5W plug=C7 supplies=2"]) == [
+    "x is kept in R, which needs a C7 outlet for 5 W on each feed",
+    "C7 has no stock lengths, so add a line such as: stock C7 1m 2m 3m",
+  ]
 }

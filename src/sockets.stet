@@ -61,12 +61,24 @@ fn needs(room: Room, spot: Spot, outlet: Outlet) -> Int {
 
 pub data OutOfPorts { device: DeviceId, connector: Text }
 
-// Returns the ports at the two ends of each link. Each is the device's lowest free one that fits.
+// Returns the ports at the two ends of each link. A kept cable has its own, and a new one takes the
+// lowest free ones that fit.
 pub fn assign_ports(room: Room) -> List<(Size, Size)> {
+  var kept_ports = Set<(DeviceId, Size)>()
+  for id, kept in room.kept_cables {
+    kept_ports.add((room.links[id].from, kept.cable.from_port))
+    kept_ports.add((room.links[id].to, kept.cable.to_port))
+  }
+
   var next = Map<(DeviceId, Text), Size>(), ports = List<(Size, Size)>()
-  for link in room.links {
-    from = take_port(room, edit next, link.from, link.connector)
-    to = take_port(room, edit next, link.to, link.connector)
+  for id, link in room.links {
+    if room.kept_cables.get(id) is some(kept) {
+      ports.push((kept.cable.from_port, kept.cable.to_port))
+      continue
+    }
+
+    from = take_port(room, kept_ports, edit next, link.from, link.connector)
+    to = take_port(room, kept_ports, edit next, link.to, link.connector)
     ports.push((from, to))
   }
 
@@ -75,14 +87,17 @@ pub fn assign_ports(room: Room) -> List<(Size, Size)> {
 
 fn take_port(
   room: Room,
+  kept_ports: Set<(DeviceId, Size)>,
   edit next: Map<(DeviceId, Text), Size>,
   device: DeviceId,
   connector: Text,
 ) -> Size {
   edit start = next.get_or_insert((device, connector), 0)
-  skipped = room.devices[device].ports[start..].find(connector)
-    else fail OutOfPorts { device, connector }
-  port = start + skipped
-  start = port + 1
-  port
+  loop {
+    skipped = room.devices[device].ports[start..].find(connector)
+      else fail OutOfPorts { device, connector }
+    port = start + skipped
+    start = port + 1
+    if not kept_ports.has((device, port)) { return port }
+  }
 }

@@ -15,6 +15,7 @@ type Bundle { link: Size, count: Int, longest: Int }
 pub fn ties_in(room: Room) -> List<Tie> {
   var bundles = Map<rooms.Link, Bundle>()
   for id, link in room.links {
+    if room.kept_cables.has(id) { continue }  // Neither of its ends can move.
     longest = room.longest_in_stock(link.connector)
     bundles.get_or_insert(link, Bundle { link: id, count: 0, longest }).count += 1
   }
