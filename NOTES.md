@@ -41,7 +41,7 @@ None.
 - A recorded `at=` that leaves a device sticking out of its rack is a broken rule (exit 1). As in a room file, one above 1,000,000 is malformed. The number of an outlet or a port has no limit, since their groups may add up to any number.
 - A line that's taken out may name racks, strips, outlets, stops and trays that the room lacks.
 - Of several mistakes in a record, a malformed line is reported first, and otherwise the earliest.
-- If what stays breaks rules, all of those are listed, and nothing about what's new.
+- The rules that what stays breaks are listed together with any other reasons why no layout is possible. A cord or a cable with several faults of its own is listed for the first.
 - A missing `--keep` file is refused, even if `--save` names it too.
 - The record is saved after the plan is printed, and not at all if printing fails, so it never gets ahead of a "Put in" list that nobody saw.
 - `--save` refuses (exit 2) to replace the room file that the command line names.

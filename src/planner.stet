@@ -1,4 +1,5 @@
 // Makes a plan for a room: the search proposes one, and the safety check decides.
+import ./conflicts
 import ./drafts { Draft }
 import ./lengths
 import ./needs
@@ -32,7 +33,7 @@ pub fn plan_room(room: Room, seed: Int = 1, effort: Effort = 1) -> Plan {
     needs.a_safe_plan_needs_all(room, any_plan)
   }
 
-  obstacles = screening.obstacles(room)
+  obstacles = conflicts.found_in(room) + screening.obstacles(room)
   if not obstacles.is_empty() { fail NoPlan.impossible(obstacles) }
   draft = search.best_draft(room, seed, effort)
   faults = draft.faults()

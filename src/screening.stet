@@ -1,5 +1,6 @@
 // What can be ruled out without a search: racks that don't suit a device, and rooms that can't
 // work.
+import ./conflicts
 import ./measures { weight_text }
 import ./needs
 import ./rooms { Device, Feed, RackId, Room, StripId }
@@ -76,7 +77,9 @@ fn homeless_devices(room: Room) -> List<Text> {
   claim if needs.has_homes(room) { result.is_empty() }
 
   var found = List<Text>()
-  for device in room.devices {
+  for id, device in room.devices {
+    // If its kept place or cords are at fault, its rack shouldn't get the blame.
+    if not conflicts.of_device(room, id).is_empty() { continue }
     if room.rack_ids().all(rack => hookups(room, device, rack).is_empty()) {
       found.push("{device.name} {why_homeless(room, device)}")
     }
