@@ -1,10 +1,11 @@
 // The command: reads a room file, and prints its plan or the reasons why there's none.
 import cli
 import io
+import ./keeping
 import ./planner { NoPlan }
 import ./promises  // Nothing calls these, but importing them has them proved with the program.
 import ./reader
-import ./records
+import ./records { Entry }
 import ./report
 import ./safety
 import ./search { Effort }
@@ -17,20 +18,29 @@ data Options {
   file: cli.FileOrDash?,
   seed: Int = 1,       // another number may give another layout
   effort: Effort = 1,  // search N times as long
+  keep: cli.File?,     // plan around what this record says is installed
   save: cli.File?,     // write a record of the whole plan to this file
 }
 
-Options is cli.Cli { file as "FILE", save as "--save FILE" }
+Options is cli.Cli { file as "FILE", keep as "--keep FILE", save as "--save FILE" }
 
 const command = "rack-layout"
 
 fn main() -> u8 {
   // Success means that the output is the whole report of a checked plan for the room that was read.
-  // Only --help succeeds without a room.
+  // Only --help succeeds without a room, and only a record's kept things are added to it.
   claim if result == 0 {
     cli.read failed _ or any reader.read_room(_) returned room {
       any planner.plan_room(_, _, _) returned plan {
-        safety.is_safe(room, plan) and io.printed() == report.render(room, plan).bytes
+        if keeping.keep never called {
+          safety.is_safe(room, plan) and io.printed() == report.render(room, plan).bytes
+        } else {
+          any keeping.keep(given, _) returned refit {
+            identical(given, room)
+              and safety.is_safe(refit.room, plan)
+              and io.printed() == report.render(refit.room, plan, refit.taken_out).bytes
+          }
+        }
       }
     }
   }
@@ -40,16 +50,34 @@ fn main() -> u8 {
     any io.Reader.read_all returned input { contents.bytes == input }
   }
 
+  // Nothing is saved but the whole record of a checked plan, and only once that has been printed.
+  claim before io.save(_, contents, _) {
+    io.with_stdout returned _ and any planner.plan_room(room, _, _) returned plan {
+      safety.is_safe(room, plan) and contents == records.record_of(room, plan).bytes
+    }
+  }
+
   options = cli.read<Options>(command) catch e { return cli.report(e) }
   if would_replace_room(options) { return complain(2, "--save names the room file") }
   bytes = io.reader_or_stdin(options.file?.path()).read_all() catch e { return complain(2, "{e}") }
   text = bytes.utf8() else return complain(2, "the room file isn't UTF-8 text")
-  room = reader.read_room(text) catch mistake { return complain(2, mistake_text(mistake)) }
+  var room = reader.read_room(text) catch mistake { return complain(2, mistake_text(mistake)) }
+  var taken_out: List<Entry>? = none
+  if options.keep is some(file) {
+    record = io.read_text(file.path()) catch e { return complain(2, "{e}") }
+    refit = keeping.keep(room, record) catch mistake {
+      return complain(2, "{file.setting()} {mistake_text(mistake)}")
+    }
+
+    room = refit.room
+    taken_out = refit.taken_out
+  }
+
   plan = planner.plan_room(room, options.seed, options.effort) catch why {
     return complain(1, no_plan_text(why))
   }
 
-  io.with_stdout(add => add(report.render(room, plan))) catch e {
+  io.with_stdout(add => add(report.render(room, plan, taken_out))) catch e {
     return complain(3, "the output is incomplete: {e}")
   }
 

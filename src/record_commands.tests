@@ -71,3 +71,219 @@ test "the record never replaces the room file" with scenarios {
     expect read_file("room") == stocked_racks
   })
 }
+
+// The report, from its table of cables on.
+fn ending(run: CommandResult) -> Text {
+  expect run.exit_code == 0 and run.stderr == ""
+  run.stdout.cut_text("Network cables\n==============\n").1 else panic("there's no such table")
+}
+
+test "a room is saved, changed and planned again, and then needs nothing more" with scenarios {
+  with_tool(() => {
+    write_file("built", first_record)
+    changed = "{two_racks}\ntray R1 R2 length=1m\nlink panel db type=rj45"
+    run = run_command("--keep built --save built", input: "{changed}\n{stock}")
+    expect ending(run) == """
+      From   Port  To     Port  Type  Length  Route
+      db        1  panel     1  rj45   7.5 m  R1 > J > R2
+      panel     2  db        2  rj45     5 m  R2 > R1
+
+      Take out
+      ========
+      None.
+
+      Put in
+      ======
+      cable panel db R2 R1 ports=2,2 length=5m
+
+      Shopping list
+      =============
+      Count  Length  Item
+          1     5 m  rj45 network cable
+
+      """
+    expect read_file("built") == "{first_record}cable panel db R2 R1 ports=2,2 length=5m\n"
+
+    (layout, _) = run.stdout.cut_text("Put in")
+    expect run_command("--keep built --seed 7", input: changed) == CommandResult {
+      stdout: "{layout}Put in\n======\nNone.\n\nShopping list\n=============\nNone.\n",
+    }
+  })
+}
+
+// A switch and a web server, with these lines between them.
+fn one_rack(more: Str = "") -> Text {
+  """
+    feed A capacity=2000W
+    feed B capacity=2000W
+    rack R1 height=4U rise=0.5m
+    strip R1-A rack=R1 feed=A capacity=1000W outlets=3xC13
+    strip R1-B rack=R1 feed=B capacity=1000W outlets=2xC13
+    device sw height=1U weight=4kg power=50W supplies=1 ports=4xrj45
+    {more}
+    device web height=1U weight=10kg power=300W supplies=2 ports=2xrj45
+    link web sw type=rj45
+    {stock}
+    """
+}
+
+fn run_keeping(record: Str, room: Str) -> CommandResult {
+  write_file("built", record)
+  run = run_command("--keep built --save built", input: room)
+  expect run.exit_code == 0 or read_file("built") == record
+  run
+}
+
+const handwritten = """
+  # as found in the room
+  cable sw web length=1.25m ports=2,2
+  mounted web rack=R1 at=1
+  cord web strip=R1-A outlet=1 length=1m
+  cord web strip=R1-B outlet=2 length=1.8m
+  mounted sw rack=R1 at=2
+  cord sw strip=R1-A outlet=3 length=1m
+  """
+
+test "a device is added around a handwritten record" with scenarios {
+  with_tool(() => {
+    db = "device db height=2U weight=28kg power=650W supplies=2 ports=2xrj45"
+    run = run_keeping(handwritten, one_rack("{db}\nlink db sw type=rj45 count=2"))
+    expect run.exit_code == 0 and run.stdout == """
+      Front views
+      ===========
+        R1
+        ┌──────────────┐
+      4 │ ┏ db   28 kg │
+      3 │ ┗            │
+      2 │ ■ sw    4 kg │
+      1 │ ■ web  10 kg │
+        └──────────────┘
+        4 of 4U, 42 kg
+
+      Outlet plan
+      ===========
+      R1-A (rack R1, feed A): 3 of 3 outlets, at most 1000 of 1000 W
+        Outlet  Plug  Device   Draw  Cord
+             1  C13   web     300 W   1 m
+             2  C13   db      650 W   1 m
+             3  C13   sw       50 W   1 m
+
+      R1-B (rack R1, feed B): 2 of 2 outlets, at most 950 of 1000 W
+        Outlet  Plug  Device   Draw   Cord
+             1  C13   db      650 W    1 m
+             2  C13   web     300 W  1.8 m
+
+      If a feed fails
+      ===============
+      If A fails, B carries at most 950 of 2000 W.
+        Single-supply devices that go off: sw
+      If B fails, A carries at most 1000 of 2000 W.
+        Nothing goes off.
+
+      Network cables
+      ==============
+      From  Port  To  Port  Type  Length  Route
+      db       1  sw     1  rj45     2 m  within R1
+      db       2  sw     3  rj45     2 m  within R1
+      web      2  sw     2  rj45  1.25 m  within R1
+
+      Take out
+      ========
+      None.
+
+      Put in
+      ======
+      mounted db rack=R1 at=3
+      cord db strip=R1-A outlet=2 length=1m
+      cord db strip=R1-B outlet=1 length=1m
+      cable db sw ports=1,1 length=2m
+      cable db sw ports=2,3 length=2m
+
+      Shopping list
+      =============
+      Count  Length  Item
+          2     2 m  rj45 network cable
+          2     1 m  C13 power cord
+
+      """
+  })
+}
+
+test "a new device takes the units, outlets, ports and power of one that goes" with scenarios {
+  with_tool(() => {
+    record = """
+      mounted sw rack=R1 at=2
+      cord sw strip=R1-A outlet=3 length=1m
+      mounted db rack=R1 at=3
+      cord db strip=R1-A outlet=2 length=1m
+      cord db strip=R1-B outlet=1 length=1m
+      mounted web rack=R1 at=1
+      cord web strip=R1-A outlet=1 length=1m
+      cord web strip=R1-B outlet=2 length=1.8m
+      cable db sw ports=1,1 length=2m
+      cable db sw ports=2,3 length=2m
+      cable web sw ports=2,2 length=1.25m
+      cable sw web ports=4,1 length=2m
+      """
+    nas = "device nas height=2U weight=30kg power=600W supplies=2 ports=1xrj45"
+    expect ending(run_keeping(record, "{one_rack()}\n{nas}\nlink nas sw type=rj45")) == """
+      From  Port  To  Port  Type  Length  Route
+      web      2  sw     2  rj45  1.25 m  within R1
+      nas      1  sw     1  rj45     2 m  within R1
+
+      Take out
+      ========
+      mounted db rack=R1 at=3
+      cord db strip=R1-A outlet=2 length=1m
+      cord db strip=R1-B outlet=1 length=1m
+      cable db sw ports=1,1 length=2m
+      cable db sw ports=2,3 length=2m
+      cable sw web ports=4,1 length=2m
+
+      Put in
+      ======
+      mounted nas rack=R1 at=3
+      cord nas strip=R1-A outlet=2 length=1m
+      cord nas strip=R1-B outlet=1 length=1m
+      cable nas sw ports=1,1 length=2m
+
+      Shopping list
+      =============
+      Count  Length  Item
+          1     2 m  rj45 network cable
+          2     1 m  C13 power cord
+
+      """
+  })
+}
+
+fn impossible(reason: Str) -> CommandResult {
+  CommandResult { exit_code: 1, stderr: "rack-layout: no layout is possible:\n  - {reason}\n" }
+}
+
+test "what stays may break a rule, which exits with 1" with scenarios {
+  with_tool(() => {
+    expect run_keeping(handwritten, one_rack().replace("300W", "951W"))
+      == impossible("strip R1-A gives 1000 W, but 1001 W is kept on it")
+    expect run_keeping(handwritten, one_rack("cabling slack=15%"))
+      == impossible("the kept cable from port 2 of web to port 2 of sw is 0.003 m too short")
+  })
+}
+
+test "a record that's wrong or can't be read exits with 2" with scenarios {
+  with_tool(() => {
+    expect run_command("--keep built --save built", input: one_rack())
+      == CommandResult { exit_code: 2, stderr: "rack-layout: \"built\": no such file or folder\n" }
+    expect run_keeping(handwritten.replace("outlet=2", "outlet=3"), one_rack())
+      == CommandResult { exit_code: 2, stderr: "rack-layout: built line 5: R1-B has no outlet 3\n" }
+
+    write_file("as built", "\nmounted")
+    expect run_command("--keep 'as built'", input: one_rack()) == CommandResult {
+      exit_code: 2,
+      stderr: "rack-layout: as built line 2: mounted takes one name\n",
+    }
+
+    write_file("built", [0xff])
+    expect run_command("--keep built", input: one_rack()).exit_code == 2
+  })
+}

@@ -85,18 +85,29 @@ fn line_for(entry: Entry) -> Text {
   }
 }
 
-// The record of a whole plan.
-pub fn record_of(room: Room, plan: Plan) -> Text {
+pub type Extent = everything | only_new
+
+pub fn record_of(room: Room, plan: Plan, extent: Extent = :everything) -> Text {
+  with_kept = extent == :everything
   var entries = List<Entry>()
   for id, device in room.devices {
     placement = plan.placements[id]
-    entries.push(mount_entry(room, device, placement.spot))
+    if with_kept or device.kept_spot is none {
+      entries.push(mount_entry(room, device, placement.spot))
+    }
+
     for feed in Feed.all {
-      if placement.cord(feed) is some(cord) { entries.push(cord_entry(room, device, cord)) }
+      cord = placement.cord(feed) else continue
+      if with_kept or not device.kept_cords.has(cord) {
+        entries.push(cord_entry(room, device, cord))
+      }
     }
   }
 
-  for id in 0..room.links.size { entries.push(cable_entry(room, plan, id)) }
+  for id in 0..room.links.size {
+    if with_kept or not room.kept_cables.has(id) { entries.push(cable_entry(room, plan, id)) }
+  }
+
   write(entries)
 }
 

@@ -3,21 +3,30 @@ import unicode
 import ./front_views
 import ./measures { length_text }
 import ./plans { Plan }
+import ./records { Entry }
 import ./rooms { DeviceId, Feed, RackId, Room, StripId, TrayId }
 import ./safety
 import ./shopping
 import ./stacking
 
-pub fn render(room: Room, plan: Plan) -> Text {
+// `taken_out` is none if the plan keeps no record, and then no changes are listed.
+pub fn render(room: Room, plan: Plan, taken_out: List<Entry>? = none) -> Text {
   proved require safety.is_safe(room, plan)
 
-  [
+  var sections: List<Text> = [
     section("Front views", front_views.draw(room, plan) + mounting_notes(room, plan)),
     section("Outlet plan", outlet_plan(room, plan)),
     section("If a feed fails", Feed.all.map(feed => failure(room, plan, feed)).join("")),
     section("Network cables", cable_table(room, plan)),
-    section("Shopping list", shopping_list(room, plan)),
-  ].join("\n")
+  ]
+
+  if taken_out is some(entries) {
+    sections.push(section("Take out", records.write(entries)))
+    sections.push(section("Put in", records.record_of(room, plan, :only_new)))
+  }
+
+  sections.push(section("Shopping list", shopping_list(room, plan)))
+  sections.join("\n")
 }
 
 fn section(title: Str, body: Str) -> Text {

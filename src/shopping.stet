@@ -1,4 +1,4 @@
-// The cables and cords to buy for a plan.
+// The cables and cords to buy for a plan, which are those that aren't kept.
 import ./measures { Millimeters }
 import ./plans { Plan }
 import ./rooms { Feed, Room }
@@ -29,6 +29,7 @@ spec fn times_used(room: Room, plan: Plan, product: Product) -> Int {
 spec fn uses_as_cable(room: Room, plan: Plan, product: Product) -> Int {
   range_list(0, room.links.size).count(
     id => product.purpose == :network
+      and not room.kept_cables.has(id)
       and room.links[id].connector == product.connector
       and plan.cables[id].length == product.length
   )
@@ -38,7 +39,9 @@ spec fn uses_as_cord(room: Room, plan: Plan, product: Product, feed: Feed) -> In
   range_list(0, room.devices.size).count(
     id => product.purpose == :power
       and room.devices[id].plug == product.connector
-      and plan.placements[id].cord(feed)?.length == product.length
+      and plan.placements[id].cord(feed) is some(cord)
+      and cord.length == product.length
+      and not room.devices[id].kept_cords.has(cord)
   )
 }
 
@@ -49,6 +52,7 @@ fn cables(room: Room, plan: Plan) -> List<Product> {
 
   var products = List<Product>()
   for id, link in room.links {
+    if room.kept_cables.has(id) { continue }
     products.push(Product {
       purpose: :network,
       connector: link.connector,
@@ -67,6 +71,7 @@ fn cords(room: Room, plan: Plan, feed: Feed) -> List<Product> {
   var products = List<Product>()
   for id, device in room.devices {
     cord = plan.placements[id].cord(feed) else continue
+    if device.kept_cords.has(cord) { continue }
     products.push(Product { purpose: :power, connector: device.plug, length: cord.length })
   }
 

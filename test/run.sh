@@ -41,7 +41,20 @@ expect_text err 'no such file or folder'
 if [ -w /dev/full ]; then
   expect_exit 3 sh -c '"$PROGRAM" small.room > /dev/full'
   expect_text err 'the output is incomplete'
+  expect_exit 3 sh -c '"$PROGRAM" small.room --save built > /dev/full'
+  test ! -e built
 fi
+
+expect_exit 0 "$PROGRAM" small.room --save built
+echo 'device panel height=1U weight=30kg power=0W' >> small.room
+expect_exit 0 "$PROGRAM" small.room --keep built --save built
+expect_text built 'mounted db rack=R at=1'
+expect_text built 'mounted panel rack=R at=3'
+
+for unwritable in missing/built small.room/built .; do
+  expect_exit 3 "$PROGRAM" small.room --save "$unwritable"
+  expect_text err "the record wasn't saved"
+done
 
 expect_exit 0 "$PROGRAM" --help
 expect_text out usage
