@@ -114,8 +114,8 @@ fn check_shopping(printout: Printout) {
   expect printout.purchases.size == Set.of(bought).size
 }
 
-fn read_back(room: Room, plan: Plan, text: Str) -> Printout {
-  printout = printouts.read_printout(text)
+// Checks all but the shopping list.
+pub fn check_layout(room: Room, plan: Plan, printout: Printout) {
   expect printout.racks == List.filled_by(room.racks.size, id => expected_rack(room, plan, id))
   strips = List.filled_by(room.strips.size, id => expected_strip(room, plan, id))
   expect printout.strips
@@ -125,15 +125,16 @@ fn read_back(room: Room, plan: Plan, text: Str) -> Printout {
     expected_outage(room, printout, "B", "A", room.capacity_a),
   ]
   check_cables(room, plan, printout)
-  check_shopping(printout)
-  printout
 }
 
 // Returns none if the room gets no plan.
 fn checked_printout(seed: Int) -> Printout? {
   room = random_room(seed)
   plan = planner.plan_room(room, seed) catch _ { return none }
-  read_back(room, plan, report.render(room, plan))
+  printout = printouts.read_printout(report.render(room, plan))
+  check_layout(room, plan, printout)
+  check_shopping(printout)
+  printout
 }
 
 test "the text of a random room says just what its plan does" (seed: Int) {

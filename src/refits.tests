@@ -1,0 +1,242 @@
+// Saves random rooms, changes them and plans them again. The records and the lists of changes are
+// compared as text, without the program's reader.
+import random { Rng }
+import ./keeping
+import ./planner { NoPlan }
+import ./printouts { Printout }
+import ./random_rooms { random_room }
+import ./read_back
+import ./records
+import ./report
+import ./rooms { Device, Pair, Pin, Room }
+
+type Words = List<Text>
+
+fn lines_of(text: Str) -> List<Words> {
+  text.lines()
+    .filter(line => line != "" and line != "None.")
+    .map(line => line.words().map(word => Text(word)))
+}
+
+fn text_of(lines: [Words]) -> Text { lines.map(words => words.join(" ")).join("\n") }
+
+fn setting(words: Words, key: Str) -> Text {
+  word = words.first_where(each => each.starts_with("{key}=")) else panic("there's no {key}=")
+  word[key.size + 1..]
+}
+
+fn device_named(room: Room, name: Str) -> Device {
+  room.devices.first_where(device => device.name == name) else panic("there's no {name}")
+}
+
+// The device and the port at each end of a cable.
+fn ends(cable: Words) -> List<(Text, Int)> {
+  ports = setting(cable, "ports").split(',').filter_map(port => port.to_int())
+  [(cable[1], ports[0]), (cable[2], ports[1])]
+}
+
+fn turned(words: Words) -> Words {
+  if words[0] != "cable" { return words }
+  start: Words = ["cable", words[2], words[1]]
+  end: Words = ["ports={ends(words)[1].1},{ends(words)[0].1}", words[words.size - 1]]
+  start + words[3..words.size - 2].reversed() + end
+}
+
+// The same for any order of the lines, and either direction of a cable.
+fn things(lines: [Words]) -> List<Words> {
+  lines.map(words => if turned(words) < words { turned(words) } else { copy words }).sorted()
+}
+
+fn first_record(room: Room) -> List<Words>? {
+  plan = planner.plan_room(room) catch _ { return none }
+  lines_of(records.record_of(room, plan))
+}
+
+data Outcome { taken_out: List<Words>, put_in: List<Words>, saved: List<Words>, printout: Printout }
+
+fn plan_again(room: Room, record: [Words], seed: Int) -> Outcome {
+  refit = keeping.keep(room, text_of(record))
+  plan = planner.plan_room(refit.room, seed)
+  text = report.render(refit.room, plan, refit.taken_out)
+  (layout, some(changes)) = text.cut_text("Take out\n========\n") else panic("no Take out")
+  (taken_out, some(rest)) = changes.cut_text("Put in\n======\n") else panic("no Put in")
+  (put_in, some(shopping)) = rest.cut_text("Shopping list") else panic("no Shopping list")
+  printout = printouts.read_printout("{layout}Shopping list{shopping}")
+  read_back.check_layout(room, plan, printout)
+  saved = lines_of(records.record_of(refit.room, plan))
+  Outcome { taken_out: lines_of(taken_out), put_in: lines_of(put_in), saved, printout }
+}
+
+test "keeping a record just saved changes nothing, with any seed" (
+  seed: Int,
+  other: Int,
+  is_sold_out: Bool,
+) {
+  var room = random_room(seed)
+  plan = planner.plan_room(room) catch _ { return }
+  record = records.record_of(room, plan)
+  if is_sold_out { room.stock = Map() }
+  expect planner.plan_room(keeping.keep(room, record).room, other) == plan
+
+  outcome = plan_again(room, lines_of(record), other)
+  expect outcome.taken_out == [] and outcome.put_in == [] and outcome.saved == lines_of(record)
+  expect outcome.printout.purchases == [] and outcome.printout.noted_racks == []
+}
+
+// As someone might write it down: incomplete, in any order, and with cables either way round.
+fn from_memory(edit rng: Rng, room: Room, record: [Words]) -> List<Words> {
+  missed = room.devices.map(device => device.name).filter(_ => rng.chance(0.2))
+  var lines = List<Words>()
+  for words in record {
+    if words.any(word => missed.has(word)) or (words[0] != "mounted" and rng.chance(0.2)) {
+      continue
+    }
+
+    lines.push(if rng.chance(0.5) { turned(words) } else { words })
+  }
+
+  rng.shuffle(edit lines)
+  lines
+}
+
+// What the ticket says goes.
+fn expected_take_out(room: Room, record: [Words]) -> List<Words> {
+  names = room.devices.map(device => device.name)
+  var unserved =
+    room.links.map(link => ([names[link.from], names[link.to]].sorted(), link.connector))
+  record.filter(words => {
+    if not names.has(words[1]) { return true }
+    if words[0] != "cable" { return false }
+    at = unserved.find((words[1..3].sorted(), connector_of(room, words))) else return true
+    _ = unserved.remove(at)
+    false
+  })
+}
+
+fn connector_of(room: Room, words: Words) -> Text {
+  device = device_named(room, words[1])
+  if words[0] == "cord" { device.plug } else { device.ports[ends(words)[0].1 - 1] }
+}
+
+fn check_shopping(room: Room, outcome: Outcome) {
+  needed = outcome.put_in.filter(words => words[0] != "mounted").map(words => {
+    purpose = if words[0] == "cord" { "power cord" } else { "network cable" }
+    "{connector_of(room, words)} {purpose} {setting(words, "length")}"
+  })
+
+  bought = outcome.printout.purchases.flat_map(row => {
+    List.filled(row.count, "{row.item} {F64(row.length) / 1000.0}m")
+  })
+
+  expect bought.sorted() == needed.sorted()
+}
+
+fn check_ports(room: Room, staying: [Words], put_in: [Words]) {
+  var used = Set.of(staying.filter(words => words[0] == "cable").flat_map(words => ends(words)))
+  for (name, port) in put_in.filter(words => words[0] == "cable").flat_map(words => ends(words)) {
+    ports = device_named(room, name).ports
+    expect every lower in 1..port {
+      used.has((name, lower)) or ports[lower - 1] != ports[port - 1]
+    }
+
+    used.add((name, port))
+  }
+}
+
+// Devices are replaced by their twins and links are dropped, so the old layout would still do.
+fn checked_change(seed: Int) -> Outcome? {
+  var rng = random.new(seed), room = random_room(seed)
+  record = from_memory(edit rng, room, try first_record(room))
+  room.links.retain(_ => rng.chance(0.8))
+  for edit device in room.devices {
+    if rng.chance(0.2) { device.name += "-mk2" }
+  }
+
+  outcome = plan_again(room, record, seed)
+  staying = record.filter(words => not outcome.taken_out.has(words))
+  expect outcome.taken_out == expected_take_out(room, record)
+  expect things(outcome.saved) == things(staying + outcome.put_in)
+  expect outcome.put_in == outcome.saved.filter(words => outcome.put_in.has(words))
+  check_shopping(room, outcome)
+  check_ports(room, staying, outcome.put_in)
+  outcome
+}
+
+test "taking out and putting in what's listed turns the old record into the new" (seed: Int) {
+  _ = checked_change(seed)
+}
+
+test "random changes keep, take out and put in every kind of thing" {
+  outcomes = List.filled_by(20, seed => seed).filter_map(seed => checked_change(seed))
+  for kind in ["mounted", "cord", "cable"] {
+    expect outcomes.any(each => {
+      each.taken_out.any(words => words[0] == kind)
+        and 0
+          < each.put_in.count(words => words[0] == kind)
+          < each.saved.count(words => words[0] == kind)
+    })
+  }
+}
+
+// A change that calls for nothing new, but that what's installed may not stand.
+fn tighten(edit rng: Rng, edit room: Room) {
+  ids = rng.sample(room.device_ids(), 2)
+  edit device = room.devices[ids[0]]
+  match rng.below(9) {
+    0 => device.height += 1
+    1 => device.weight += 60_000
+    2 => device.power *= 3
+    3 => device.supplies = min(device.supplies, 1)
+    4 => device.plug = "C19"
+    5 => device.pin = Pin {
+      rack: rng.below(room.racks.size),
+      bottom: if rng.chance(0.5) { 1 } else { none },
+    }
+    6 => room.pairs.push(Pair { first: ids[0], second: ids[1] })
+    7 => room.cabling.slack_percent += 10
+    else => room.capacity_a /= 4
+  }
+}
+
+// Changes one line's place or socket, or the direction of its stops.
+fn misrecord(edit rng: Rng, room: Room, edit words: Words) {
+  is_number = rng.chance(0.5)
+  match (words[0], is_number) {
+    ("mounted", true) => words[3] = "at={1 + rng.below(16)}"
+    ("mounted", false) => words[2] = "rack=R{rng.below(room.racks.size)}"
+    ("cord", true) => words[3] = "outlet={1 + rng.below(3)}"
+    ("cord", false) => (words[2], words[3]) = ("strip=P{rng.below(room.strips.size)}", "outlet=1")
+    (_, true) => {
+      lowest =
+        device_named(room, words[1]).ports.find(connector_of(room, words)) else panic("it has one")
+      words[words.size - 2] = "ports={lowest + 1},{ends(words)[1].1}"
+    }
+    (_, false) => words[3..words.size - 2].reverse()
+  }
+}
+
+// Returns whether it's called impossible. The planner panics if a plan fails the safety check.
+fn is_refused_when_disturbed(seed: Int) -> Bool {
+  var rng = random.new(seed), room = random_room(seed)
+  var record = first_record(room) else return false
+  at = rng.below(record.size)
+  if rng.chance(0.5) {
+    tighten(edit rng, edit room)
+  } else {
+    misrecord(edit rng, room, edit record[at])
+  }
+
+  outcome = plan_again(room, record, seed) catch NoPlan.impossible(_) { return true }
+  expect outcome.taken_out == []
+    and outcome.put_in == []
+    and things(outcome.saved) == things(record)
+  false
+}
+
+test "with nothing new, a room is kept whole or refused before any search" (seed: Int) {
+  _ = is_refused_when_disturbed(seed)
+}
+
+test "disturbed rooms get both answers" {
+  expect 8 <= List.filled_by(40, seed => seed).count(seed => is_refused_when_disturbed(seed)) <= 28
+}
