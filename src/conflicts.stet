@@ -1,11 +1,14 @@
 // The rules that what's kept breaks by itself, which no search could mend. Kept devices that share
 // a unit, or a pair that shares a rack, are left to screening, which treats them as pinned.
+import ./kept_needs
 import ./lengths
 import ./measures { length_text, weight_text }
 import ./plans { Cord }
 import ./rooms { Device, DeviceId, Feed, LinkId, Point, Room, Spot, StripId }
 
 pub fn found_in(room: Room) -> List<Text> {
+  claim if kept_needs.has_all(room) { result.is_empty() }
+
   var found = List<Text>()
   for id in 0..room.devices.size { found += of_device(room, id) }
   for id in 0..room.links.size {
@@ -23,6 +26,8 @@ pub fn found_in(room: Room) -> List<Text> {
 
 // What's wrong with its own place and cords.
 pub fn of_device(room: Room, id: DeviceId) -> List<Text> {
+  claim if kept_needs.device_can_stay(room, room.devices[id]) { result.is_empty() }
+
   device = room.devices[id]
   spot = device.kept_spot else return []
   var found = of_place(room, device, spot) + surplus_cords(room, device)
@@ -34,6 +39,8 @@ pub fn of_device(room: Room, id: DeviceId) -> List<Text> {
 }
 
 fn of_place(room: Room, device: Device, spot: Spot) -> List<Text> {
+  claim if kept_needs.place_can_stay(room, device, spot) { result.is_empty() }
+
   var found = List<Text>()
   rack = room.racks[spot.rack]
   place = "{device.name} is kept at U{spot.bottom} of {rack.name}"
@@ -50,6 +57,8 @@ fn of_place(room: Room, device: Device, spot: Spot) -> List<Text> {
 }
 
 fn surplus_cords(room: Room, device: Device) -> List<Text> {
+  claim if kept_needs.has_a_supply_per_cord(room, device) { result.is_empty() }
+
   cords = device.kept_cords
   strips = cords.map(cord => room.strips[cord.strip].name).join(" and ")
   if cords.size > device.supplies {
@@ -64,6 +73,8 @@ fn surplus_cords(room: Room, device: Device) -> List<Text> {
 fn feed_of(room: Room, cord: Cord) -> Feed { room.strips[cord.strip].feed }
 
 fn of_cord(room: Room, device: Device, spot: Spot, cord: Cord) -> Text? {
+  claim if kept_needs.cord_can_stay(room, device, spot, cord) { result is none }
+
   strip = room.strips[cord.strip]
   subject = "the kept cord from {device.name} to outlet {cord.outlet + 1} of {strip.name}"
   if strip.rack != spot.rack {
@@ -84,6 +95,8 @@ fn of_cord(room: Room, device: Device, spot: Spot, cord: Cord) -> Text? {
 }
 
 fn of_cable(room: Room, id: LinkId) -> Text? {
+  claim if kept_needs.cable_can_stay(room, id) { result is none }
+
   kept = try room.kept_cables.get(id)
   link = room.links[id]
   (some(from), some(to)) = (room.devices[link.from].kept_spot, room.devices[link.to].kept_spot)
@@ -113,9 +126,17 @@ fn port_text(room: Room, end: (DeviceId, Size)) -> Text {
 
 // Two cords of one device in an outlet are among its surplus cords.
 fn shared_outlets(room: Room) -> List<Text> {
+  claim if kept_needs.has_separate_outlets(room) { result.is_empty() }
+
   var holders = Map<(StripId, Size), DeviceId>(), found = List<Text>()
   for id, device in room.devices {
+    invariant are_holders(room, holders, id)
+    invariant if kept_needs.has_separate_outlets(room) { found.is_empty() }
+
     for cord in device.kept_cords {
+      invariant are_holders(room, holders, id + 1)
+      invariant if kept_needs.has_separate_outlets(room) { found.is_empty() }
+
       if holders.get((cord.strip, cord.outlet)) is some(other) and other != id {
         outlet = "outlet {cord.outlet + 1} of {room.strips[cord.strip].name}"
         found.push("the kept cords of {room.devices[other].name} and {device.name} share {outlet}")
@@ -128,9 +149,30 @@ fn shared_outlets(room: Room) -> List<Text> {
   found
 }
 
+// Whether each of these outlets really is held by its device, which is among the first `count`.
+spec fn are_holders(room: Room, holders: Map<(StripId, Size), DeviceId>, count: Int) -> Bool {
+  every outlet: (StripId, Size) {
+    if holders.get(outlet) is some(id) {
+      id < count
+        and id < room.devices.size
+        and kept_needs.holds_outlet(room.devices[id], outlet.0, outlet.1)
+    }
+  }
+}
+
 fn shared_ports(room: Room) -> List<Text> {
+  claim if kept_needs.has_separate_ports(room) { result.is_empty() }
+
   var holders = Map<(DeviceId, Size), LinkId>(), found = List<Text>()
   for id, link in room.links {
+    invariant every end: (DeviceId, Size) {
+      if holders.get(end) is some(other) {
+        other < id and kept_needs.holds_port(room, other, end.0, end.1)
+      }
+    }
+
+    invariant if kept_needs.has_separate_ports(room) { found.is_empty() }
+
     kept = room.kept_cables.get(id) else continue
     from = (link.from, kept.cable.from_port)
     to = (link.to, kept.cable.to_port)
@@ -148,6 +190,8 @@ fn shared_ports(room: Room) -> List<Text> {
 }
 
 fn overweight_racks(room: Room) -> List<Text> {
+  claim if kept_needs.racks_bear_it(room) { result.is_empty() }
+
   var found = List<Text>()
   for id, rack in room.racks {
     limit = rack.max_weight else continue
@@ -164,6 +208,8 @@ fn overweight_racks(room: Room) -> List<Text> {
 }
 
 fn overloaded_strips(room: Room) -> List<Text> {
+  claim if kept_needs.strips_carry_it(room) { result.is_empty() }
+
   var found = List<Text>()
   for id, strip in room.strips {
     load = room.devices.sum(device => if device.kept_cords.any(cord => cord.strip == id) {
@@ -181,6 +227,10 @@ fn overloaded_strips(room: Room) -> List<Text> {
 }
 
 fn overloaded_feeds(room: Room) -> List<Text> {
+  claim if kept_needs.feed_carries_it(room, :a) and kept_needs.feed_carries_it(room, :b) {
+    result.is_empty()
+  }
+
   var found = List<Text>()
   for feed in Feed.all {
     load = room.devices.sum(device => if is_kept_on(room, device, feed) { device.power } else { 0 })
@@ -197,6 +247,8 @@ fn is_kept_on(room: Room, device: Device, feed: Feed) -> Bool {
 }
 
 fn pairs_on_one_feed(room: Room) -> List<Text> {
+  claim if kept_needs.has_pairs_on_both_feeds(room) { result.is_empty() }
+
   var found = List<Text>()
   for pair in room.pairs {
     first = room.devices[pair.first]

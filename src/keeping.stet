@@ -8,6 +8,20 @@ import ./statements { Mistake }
 pub data Refit { room: Room, taken_out: List<Entry> }
 
 pub fn keep(room: Room, record: Str) -> Refit {
+  // A record can't change what the room file says.
+  claim if succeeds {
+    marked = result.room
+    identical(marked, Room { ..room, devices: marked.devices, kept_cables: marked.kept_cables })
+      and marked.devices.size == room.devices.size
+      and every id, device in marked.devices {
+        device == Device {
+          ..room.devices[id],
+          kept_spot: device.kept_spot,
+          kept_cords: device.kept_cords,
+        }
+      }
+  }
+
   lines = records.read_record(record)
   var keeper = Keeper(room, lines), taken_out = List<Entry>()
   for line in lines {

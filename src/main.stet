@@ -50,6 +50,13 @@ fn main() -> u8 {
     any io.Reader.read_all returned input { contents.bytes == input }
   }
 
+  // Neither option is ignored.
+  claim if result == 0 {
+    cli.read failed _ or any cli.read<Options> returned given {
+      (given.keep is none or keeping.keep returned _) and (given.save is none or io.save returned _)
+    }
+  }
+
   // Nothing is saved but the whole record of a checked plan, and only once that has been printed.
   claim before io.save(_, contents, _) {
     io.with_stdout returned _ and any planner.plan_room(room, _, _) returned plan {

@@ -1,6 +1,7 @@
 // Makes a plan for a room: the search proposes one, and the safety check decides.
 import ./conflicts
 import ./drafts { Draft }
+import ./kept_needs
 import ./lengths
 import ./needs
 import ./plans { Cable, Plan }
@@ -28,9 +29,12 @@ pub fn plan_room(room: Room, seed: Int = 1, effort: Effort = 1) -> Plan {
   claim if not needs.has_separable_pairs(room) { fails NoPlan.impossible(_) }
 
   prove every any_plan: Plan {
-    if safety.is_safe(room, any_plan) returns true { needs.has_all(room) }
+    if safety.is_safe(room, any_plan) returns true {
+      needs.has_all(room) and kept_needs.has_all(room)
+    }
   } by {
     needs.a_safe_plan_needs_all(room, any_plan)
+    kept_needs.a_safe_plan_needs_all(room, any_plan)
   }
 
   obstacles = conflicts.found_in(room) + screening.obstacles(room)

@@ -29,9 +29,9 @@ spec fn times_used(room: Room, plan: Plan, product: Product) -> Int {
 spec fn uses_as_cable(room: Room, plan: Plan, product: Product) -> Int {
   range_list(0, room.links.size).count(
     id => product.purpose == :network
-      and not room.kept_cables.has(id)
       and room.links[id].connector == product.connector
       and plan.cables[id].length == product.length
+      and not room.kept_cables.has(id)
   )
 }
 
@@ -46,6 +46,7 @@ spec fn uses_as_cord(room: Room, plan: Plan, product: Product, feed: Feed) -> In
 }
 
 fn cables(room: Room, plan: Plan) -> List<Product> {
+  require plan.cables.size == room.links.size
   claim every product: Product {
     result.count(each => each == product) == uses_as_cable(room, plan, product)
   }
