@@ -35,7 +35,7 @@ pub proof fn a_safe_plan_needs_all(room: Room, plan: Plan) {
   strong_racks_are_needed(room, plan)
   strong_strips_are_needed(room, plan)
   a_strong_feed_is_needed(room, plan, :a)
-  a_strong_feed_is_needed(room, plan, :b)
+  a_strong_feed_is_needed(room, plan, :b)  // The same reason holds for each feed.
   both_feeds_are_needed(room, plan)
 }
 
