@@ -18,13 +18,21 @@ awk 'BEGIN {
     print "link s" s " sw" (s % 10) " type=dac count=2"
     if (s % 2 == 1) print "pair s" (s - 1) " s" s
   }
-}' | "$PROGRAM" > plan
+}' > room
+"$PROGRAM" room --save built > plan
 
 to_buy() { awk -v item="$1" '$0 ~ item { total += $1 } END { print total }' plan; }
 test "$(grep -o '41 of 41U' plan | wc -l)" -eq 10
 test "$(to_buy 'C13 power cord')" -eq 420
 test "$(to_buy 'dac network cable')" -eq 400
 test "$(to_buy 'fiber network cable')" -eq 9
+
+# Ten of the servers are replaced, and the new ones only fit where those were.
+sed -E 's/ s(1[0-9])( |$)/ new\1\2/; s/ s(1[0-9])$/ new\1/' room > changed
+"$PROGRAM" changed --keep built --save rebuilt > plan
+test "$(to_buy 'C13 power cord')" -eq 20
+test "$(to_buy 'dac network cable')" -eq 20
+test "$(grep -vE ' s1[0-9] ' built)" = "$(grep -v ' new' rebuilt)"
 
 code=0
 "$PROGRAM" > plan 2> err <<ROOM || code=$?
