@@ -13,7 +13,7 @@ The same file and options give the same plan. `--seed` tries another search, and
 searches N times as long. A hundred devices take about 3 seconds, and 600 about half a minute.
 
 It exits with 0 if it printed a plan, 1 if it has none (and says why), 2 for bad input, and 3 if the
-output couldn't be written.
+output or the record couldn't be written.
 
 ## The room file
 
@@ -67,12 +67,64 @@ A cable's path is a lead at each end, plus the height between the devices if the
 else the climb to the trays, the shortest way along them, and the drop. A cord's is one lead plus
 the height to its outlet. Slack is added to the whole path.
 
+## Changing a room that's built
+
+`--save FILE` writes a record of the whole plan, and `--keep FILE` plans around what a record says
+is installed. Here the office is saved, loses its tape drive, gains a server and is planned again:
+
+    tmp/main examples/office.room --save built
+    grep -v tape examples/office.room > changed.room
+    echo 'device web-3 height=1U weight=14kg power=350W supplies=2 ports=2xrj45' >> changed.room
+    echo 'link web-3 switch-1 type=rj45' >> changed.room
+    tmp/main changed.room --keep built --save built
+
+The report still shows the whole room, and ends with the work to do:
+
+```
+Take out
+========
+mounted tape rack=R3 at=3
+cord tape strip=R3-B outlet=3 length=1m
+cable backup tape ports=3,1 length=2m
+cable backup tape ports=4,2 length=2m
+
+Put in
+======
+mounted web-3 rack=R1 at=9
+cord web-3 strip=R1-A outlet=7 length=1m
+cord web-3 strip=R1-B outlet=6 length=0.6m
+cable web-3 switch-1 ports=1,4 length=2m
+
+Shopping list
+=============
+Count  Length  Item
+    1     2 m  rj45 network cable
+    1   0.6 m  C13 power cord
+    1     1 m  C13 power cord
+```
+
+A record has lines like those. It may be handwritten, partial or empty, in any order, with the room
+file's syntax and limits.
+
+| Line | Needs |
+|-|-|
+| `mounted DEVICE` | `rack=`, and `at=` its lowest unit |
+| `cord DEVICE` | `strip=`, `outlet=` and `length=` |
+| `cable DEVICE DEVICE STOP…`, with stops such as `R1 J R2` from the first device's rack to the second's, or none within a rack | `ports=` of both, such as `1,5`, and `length=` |
+
+A device that's still in the room keeps its place and its cords, and a cable that serves a link
+keeps its ports, route and length, in stock or not. The rest is taken out, and isn't reused.
+
+Nothing that's kept is moved to make room. If it breaks a rule, no layout is possible, and the
+reasons say what's at fault. To have something planned afresh, delete its lines from the record.
+
 ## What you can rely on
 
 **Checked on every run.** The layout comes from a search that isn't proved. A separate check
 (src/safety.stet) then goes over it, and the program stops if it fails. It's proved that a run that
 plans a room and exits with 0 has printed the whole report of a plan that passed, and nothing else,
-and that the reader is given the whole file.
+and that the reader is given the whole file. It's also proved that the only thing saved is the
+record of a plan that passed, and only after the report has been printed.
 
 **Proved of every plan that passes** (src/promises.stet):
 
@@ -81,7 +133,10 @@ and that the reader is given the whole file.
   `rack=` and at its `at=`.
 - Every supply has one cord, to a strip in the device's own rack, and every dual-supply device is
   wired to both feeds.
-- Every cord and cable is a stock length, and goes into sockets that exist and have its connector.
+- Every kept device is in its place, every kept cord has its outlet and length, and every kept cable
+  its ports, route and length. The other rules here cover old and new alike.
+- Every cord and cable is a stock length unless it's kept, and goes into sockets that exist and have
+  its connector.
 - No feed or strip is overloaded, however devices share their load or fall back, as long as none
   draws more than its `power=`.
 - A cable between racks follows an unbroken run of trays from one to the other, and a cable within
@@ -94,20 +149,28 @@ and that the reader is given the whole file.
 **Also proved:**
 
 - The planner only decides that "no layout is possible" if no plan at all would pass the check
-  (src/needs.stet). The reasons that it lists are only tested, and so is that the check asks for no
-  more than the rules above.
-- The planner always decides so if both halves of a pair are pinned to one rack.
+  (src/needs.stet and src/kept_needs.stet). The reasons that it lists are only tested, and so is
+  that the check asks for no more than the rules above.
+- The planner always decides so if both halves of a pair are pinned to one rack. A kept device
+  counts as pinned to the rack that it's in.
 - The reader accepts no room in which two trays join the same points, so the points that a route
   passes fit only one run of trays. That their names are printed rightly is only tested.
 - For a given route or outlet, the planner never asks for more length than the check does. The stock
   length that's picked for a needed length is the shortest that covers it.
 - The quantities that are worked out for the shopping list are exactly those of the plan's cables
-  and cords.
+  and cords that aren't kept.
+- A record only marks things as kept, and changes nothing that the room file says.
 
-**Only tested.** Apart from that rule on trays, the proofs start after the file has been read, and
-they stop before a plan becomes text. They don't rule out a crash.
+**Only tested.** Apart from those rules on trays and records, the proofs start after the files have
+been read, and they stop before a plan becomes text. They don't rule out a crash.
 
 - Reading the file: random rooms are written out, and have to be read back the same.
+- Reading a record, deciding what stays, and writing "Take out", "Put in" and the new record. Random
+  rooms are saved, changed and planned again (src/refits.tests). The listed work has to turn the old
+  record into the new, the shopping list has to match "Put in", and keeping a record just saved has
+  to change nothing.
+- That every rule which the kept things break by themselves is found before any search.
+- That a crash or a failing disk leaves the old record or the whole new one.
 - That a value above its limit is refused, and that a room within the limits never overflows. Random
   rooms at the limits are planned, and one with a million trays and nine million cables gets its
   answer. The totals that grow with the square of a room's size are kept in 128 bits.
