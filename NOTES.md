@@ -1,21 +1,24 @@
 # Notes
 
 ## Open questions for the owner
-None.
+- **Is it right that `--reuse` also goes by connector?** The ticket matches on length alone, but in its own example the 2 m cable that's taken out is `sas` and the new one is `rj45`. That would break rule 2, so an old cord or cable with another connector is passed over, and the example still buys its cable.
+- **Should a record name connectors?** It doesn't, so they're read from the room file as it is now. That leaves two gaps. A cord whose outlet is gone, or a cable both of whose ports are gone, can't be shown to fit and is never reused. And if a socket is given another connector in the room file, what was plugged into it is taken to have the new one. Naming them would close both, but would change what `--save` writes.
 
 ## Rules that must always hold
 1. Every device has its own space inside a rack, where it was pinned if it was, and no rack carries more than it's rated for.
-2. No outlet or port is used twice, every supply has a cord, and every plug fits its socket.
+2. No outlet or port is used twice, every supply has a cord, and every plug fits its socket, even on a cord or cable that's reused.
 3. Whichever feed fails, every dual-supply device stays on, and no feed or power strip is overloaded.
 4. Every cable and cord covers its real path, slack included, and is a stock length unless it's kept. A printed route means just one run of trays.
 5. Losing one rack or one feed never takes out both halves of a redundant pair.
-6. The shopping list has exactly the cables and cords that the plan uses and that aren't kept. With `--keep`, those are the ones under "Put in".
+6. The shopping list has exactly the cables and cords that the plan uses and that aren't kept or reused. With `--keep`, each one under "Put in" is either reused or on the list, never both.
 7. The printed text says just what the checked plan does.
 8. "No layout is possible" is only said of a room that has none, with what's kept left as it is. Meeting a limit exactly is allowed.
 9. A room within the limits that README.md lists never stops with an overflow.
 10. Whatever stays is in the plan exactly as recorded, and rules 1 to 5 cover the whole room, old and new. If what stays breaks one of them by itself, that's said before any search.
 11. Keeping a record just saved for the same room succeeds with any seed, takes out nothing, puts in nothing, and saves the same record.
 12. The file that `--save` names holds the whole record of the plan, or stays as it was.
+13. Nothing that's taken out is reused twice.
+14. `--reuse` changes only the shopping list, and adds its own section. The plan, the rest of the report and the saved record are the same as without it.
 
 ## Other rules that a user would notice
 - A redundant pair is a hard rule. If it can't be split across two racks, no plan is printed. If both halves are pinned to one rack, that's said before any search, once for each such `pair` line, in the order of the file.
@@ -45,3 +48,4 @@ None.
 - A missing `--keep` file is refused, even if `--save` names it too.
 - The record is saved after the plan is printed, and not at all if printing fails, so it never gets ahead of a "Put in" list that nobody saw.
 - `--save` refuses (exit 2) to replace the room file that the command line names.
+- `--reuse` without `--keep` is refused before any file is read.
