@@ -1,6 +1,6 @@
 // A finished layout: where each device goes, and what's plugged into it.
 import ./measures { Millimeters }
-import ./rooms { DeviceId, Feed, RackId, Room, Spot, StripId, TrayId }
+import ./rooms { DeviceId, Feed, LinkId, RackId, Room, Spot, StripId, TrayId }
 
 pub data Plan {
   placements: List<Placement>,  // one for each of the room's devices
@@ -12,6 +12,9 @@ pub data Placement { spot: Spot, cord_a: Cord? = none, cord_b: Cord? = none }
 // Outlets and ports count from 0 here, and from 1 when they're printed.
 pub data Cord { strip: StripId, outlet: Size, length: Millimeters }
 pub data Cable { from_port: Size, to_port: Size, route: List<TrayId>, length: Millimeters }
+
+// One thing to install.
+pub type Part = device(DeviceId) | cord(DeviceId, Cord) | cable(LinkId)
 
 pub fn Placement.cord(self, feed: Feed) -> Cord? {
   match feed {

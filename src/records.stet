@@ -1,7 +1,7 @@
 // The record of what's installed, with a line for each device, cord and cable. It goes by names,
 // since it may tell of things that the room no longer has.
 import ./measures { Millimeters, length_word }
-import ./plans { Cord, Plan }
+import ./plans { Cord, Part, Plan }
 import ./rooms { Device, Feed, Room, Spot }
 import ./statements { Statement }
 
@@ -88,27 +88,34 @@ fn line_for(entry: Entry) -> Text {
 pub type Extent = everything | only_new
 
 pub fn record_of(room: Room, plan: Plan, extent: Extent = :everything) -> Text {
-  with_kept = extent == :everything
-  var entries = List<Entry>()
-  for id, device in room.devices {
-    placement = plan.placements[id]
-    if with_kept or device.kept_spot is none {
-      entries.push(mount_entry(room, device, placement.spot))
-    }
+  write(parts_of(room, plan, extent).map(part => entry_for(room, plan, part)))
+}
 
+// The parts of a plan, in a saved record's order.
+pub fn parts_of(room: Room, plan: Plan, extent: Extent) -> List<Part> {
+  with_kept = extent == :everything
+  var parts = List<Part>()
+  for id, device in room.devices {
+    if with_kept or device.kept_spot is none { parts.push(:device(id)) }
     for feed in Feed.all {
-      cord = placement.cord(feed) else continue
-      if with_kept or not device.kept_cords.has(cord) {
-        entries.push(cord_entry(room, device, cord))
-      }
+      cord = plan.placements[id].cord(feed) else continue
+      if with_kept or not device.kept_cords.has(cord) { parts.push(:cord(id, cord)) }
     }
   }
 
   for id in 0..room.links.size {
-    if with_kept or not room.kept_cables.has(id) { entries.push(cable_entry(room, plan, id)) }
+    if with_kept or not room.kept_cables.has(id) { parts.push(:cable(id)) }
   }
 
-  write(entries)
+  parts
+}
+
+pub fn entry_for(room: Room, plan: Plan, part: Part) -> Entry {
+  match part {
+    :device(id) => mount_entry(room, room.devices[id], plan.placements[id].spot)
+    :cord(id, cord) => cord_entry(room, room.devices[id], cord)
+    :cable(id) => cable_entry(room, plan, id)
+  }
 }
 
 fn mount_entry(room: Room, device: Device, spot: Spot) -> Entry {
