@@ -80,7 +80,7 @@ fn Keeper.new(room: Room, lines: [Line]) -> Keeper {
   keeper
 }
 
-fn ids_by_name(names: [Text]) -> Map<Text, Size> {
+pub fn ids_by_name(names: [Text]) -> Map<Text, Size> {
   var ids = Map<Text, Size>()
   for id, name in names { ids[name] = id }
   ids
