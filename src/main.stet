@@ -19,6 +19,7 @@ data Options {
   seed: Int = 1,       // another number may give another layout
   effort: Effort = 1,  // search N times as long
   keep: cli.File?,     // plan around what this record says is installed
+  reuse: Bool,         // with --keep, use cords and cables that are taken out in place of new ones
   save: cli.File?,     // write a record of the whole plan to this file
 }
 
@@ -38,7 +39,9 @@ fn main() -> u8 {
           any keeping.keep(given, _) returned refit {
             identical(given, room)
               and safety.is_safe(refit.room, plan)
-              and io.printed() == report.render(refit.room, plan, refit.taken_out).bytes
+              and any cli.read<Options> returned asked {
+                io.printed() == report.render(refit.room, plan, refit.taken_out, asked.reuse).bytes
+              }
           }
         }
       }
@@ -50,10 +53,12 @@ fn main() -> u8 {
     any io.Reader.read_all returned input { contents.bytes == input }
   }
 
-  // Neither option is ignored.
+  // No option about a record is ignored.
   claim if result == 0 {
     cli.read failed _ or any cli.read<Options> returned given {
-      (given.keep is none or keeping.keep returned _) and (given.save is none or io.save returned _)
+      (given.keep is none or keeping.keep returned _)
+        and (not given.reuse or keeping.keep returned _)
+        and (given.save is none or io.save returned _)
     }
   }
 
@@ -65,6 +70,7 @@ fn main() -> u8 {
   }
 
   options = cli.read<Options>(command) catch e { return cli.report(e) }
+  if options.reuse and options.keep is none { return complain(2, "--reuse needs --keep") }
   if would_replace_room(options) { return complain(2, "--save names the room file") }
   bytes = io.reader_or_stdin(options.file?.path()).read_all() catch e { return complain(2, "{e}") }
   text = bytes.utf8() else return complain(2, "the room file isn't UTF-8 text")
@@ -84,7 +90,7 @@ fn main() -> u8 {
     return complain(1, no_plan_text(why))
   }
 
-  io.with_stdout(add => add(report.render(room, plan, taken_out))) catch e {
+  io.with_stdout(add => add(report.render(room, plan, taken_out, options.reuse))) catch e {
     return complain(3, "the output is incomplete: {e}")
   }
 

@@ -70,7 +70,7 @@ fn read_cable(edit statement: Statement) -> CableEntry {
 
 pub fn write(entries: [Entry]) -> Text { entries.map(entry => "{line_for(entry)}\n").join("") }
 
-fn line_for(entry: Entry) -> Text {
+pub fn line_for(entry: Entry) -> Text {
   match entry {
     :mounted(mount) => "mounted {mount.device} rack={mount.rack} at={mount.bottom}"
     :cord(cord) => {

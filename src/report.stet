@@ -4,13 +4,19 @@ import ./front_views
 import ./measures { length_text }
 import ./plans { Plan }
 import ./records { Entry }
+import ./reuse { Reuse }
 import ./rooms { DeviceId, Feed, RackId, Room, StripId, TrayId }
 import ./safety
-import ./shopping
+import ./shopping { Product }
 import ./stacking
 
-// `taken_out` is none if the plan keeps no record, and then no changes are listed.
-pub fn render(room: Room, plan: Plan, taken_out: List<Entry>? = none) -> Text {
+// `taken_out` is none if the plan keeps no record, and then no changes are listed or reused.
+pub fn render(
+  room: Room,
+  plan: Plan,
+  taken_out: List<Entry>? = none,
+  is_reusing: Bool = false,
+) -> Text {
   proved require safety.is_safe(room, plan)
 
   var sections: List<Text> = [
@@ -25,7 +31,14 @@ pub fn render(room: Room, plan: Plan, taken_out: List<Entry>? = none) -> Text {
     sections.push(section("Put in", records.record_of(room, plan, :only_new)))
   }
 
-  sections.push(section("Shopping list", shopping_list(room, plan)))
+  if is_reusing and taken_out is some(entries) {
+    found = reuse.match_up(room, plan, entries)
+    sections.push(section("Reuse", reuse_list(room, plan, entries, found)))
+    sections.push(section("Shopping list", shopping_list(found.to_buy)))
+  } else {
+    sections.push(section("Shopping list", shopping_list(shopping.quantities(room, plan))))
+  }
+
   sections.join("\n")
 }
 
@@ -135,8 +148,19 @@ fn route_text(room: Room, start: RackId, route: [TrayId]) -> Text {
   if route.is_empty() { "within {stops}" } else { stops }
 }
 
-fn shopping_list(room: Room, plan: Plan) -> Text {
-  var entries = shopping.quantities(room, plan).entry_list(), rows = List<List<Text>>()
+fn reuse_list(room: Room, plan: Plan, taken_out: [Entry], found: Reuse) -> Text {
+  var text = ""
+  for at, part in found.put_in {
+    source = found.sources[at] else continue
+    put_in = records.entry_for(room, plan, part)
+    text.add("{records.line_for(taken_out[source])} -> {records.line_for(put_in)}\n")
+  }
+
+  text
+}
+
+fn shopping_list(quantities: Map<Product, Int>) -> Text {
+  var entries = quantities.entry_list(), rows = List<List<Text>>()
   entries.sort_by(entry => (Int(entry.key.purpose), entry.key.connector[..], entry.key.length))
   for entry in entries {
     product = entry.key

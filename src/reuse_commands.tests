@@ -1,0 +1,189 @@
+// Runs the real main with --reuse, on a simulated machine.
+import server/scenarios { CommandResult, read_file, run_command, write_file }
+import ./main
+
+fn with_tool(scene: fn()) { scenarios.run(main.main, autostart: false, scene) }
+
+// Returns the report from "Reuse" on, having checked that all else is as without the option.
+fn reuse_and_shopping(record: Str, room: Str) -> Text {
+  write_file("built", record)
+  plain = run_command("--keep built --save plain", input: room)
+  run = run_command("--keep built --reuse --save built", input: room)
+  expect plain.exit_code == 0 and run.exit_code == 0 and run.stderr == ""
+  expect read_file("built") == read_file("plain")
+  (rest, _) = plain.stdout.cut_text("Shopping list\n")
+  run.stdout.strip_prefix(rest) else panic("the rest of the report has changed")
+}
+
+// `new` has taken the place of `old`.
+const one_rack = """
+  feed A capacity=2000W
+  feed B capacity=2000W
+  rack R1 height=4U rise=0.5m
+  strip R1-A rack=R1 feed=A capacity=1500W outlets=1xC13
+  strip R1-B rack=R1 feed=B capacity=1500W outlets=1xC13
+  device panel height=1U weight=1kg power=0W ports=4xrj45 rack=R1 at=4
+  stock rj45 2m 3m 5m
+  stock C13 1m 2m
+  device new height=1U weight=14kg power=350W supplies=2 ports=4xrj45 rack=R1 at=1
+  link new panel type=rj45
+  """
+
+fn old_server(cord_a: Str, cord_b: Str, cables: [Str]) -> Text {
+  """
+    mounted panel rack=R1 at=4
+    mounted old rack=R1 at=1
+    cord old strip=R1-A outlet=1 length={cord_a}
+    cord old strip=R1-B outlet=1 length={cord_b}
+    {cables.map(cable => "cable old panel {cable}").join("\n")}
+    """
+}
+
+const nothing_reused = """
+  Reuse
+  =====
+  None.
+
+  Shopping list
+  =============
+  Count  Length  Item
+      1     2 m  rj45 network cable
+      2     1 m  C13 power cord
+
+  """
+
+test "a server that's replaced leaves nothing to buy, and then nothing to reuse" with scenarios {
+  with_tool(() => {
+    expect reuse_and_shopping(old_server("1m", "1m", ["ports=1,1 length=2m"]), one_rack) == """
+      Reuse
+      =====
+      cord old strip=R1-A outlet=1 length=1m -> cord new strip=R1-A outlet=1 length=1m
+      cord old strip=R1-B outlet=1 length=1m -> cord new strip=R1-B outlet=1 length=1m
+      cable old panel ports=1,1 length=2m -> cable new panel ports=1,1 length=2m
+
+      Shopping list
+      =============
+      None.
+
+      """
+    saved = read_file("built") else panic("it was saved")
+    expect reuse_and_shopping(saved, one_rack)
+      == "Reuse\n=====\nNone.\n\nShopping list\n=============\nNone.\n"
+  })
+}
+
+test "without --reuse, everything that's put in is bought" with scenarios {
+  with_tool(() => {
+    write_file("built", old_server("1m", "1m", ["ports=1,1 length=2m"]))
+    run = run_command("--keep built", input: one_rack)
+    expect run.exit_code == 0 and run.stdout.ends_with("""
+      cable new panel ports=1,1 length=2m
+
+      Shopping list
+      =============
+      Count  Length  Item
+          1     2 m  rj45 network cable
+          2     1 m  C13 power cord
+
+      """)
+  })
+}
+
+test "each takes the first of its length that's left, and the rest are bought" with scenarios {
+  with_tool(() => {
+    cables = ["ports=3,3 length=2m", "ports=1,1 length=3m", "ports=2,2 length=2m"]
+    expect reuse_and_shopping(old_server("2m", "1m", cables), "{one_rack} count=3") == """
+      Reuse
+      =====
+      cord old strip=R1-B outlet=1 length=1m -> cord new strip=R1-A outlet=1 length=1m
+      cable old panel ports=3,3 length=2m -> cable new panel ports=1,1 length=2m
+      cable old panel ports=2,2 length=2m -> cable new panel ports=2,2 length=2m
+
+      Shopping list
+      =============
+      Count  Length  Item
+          1     2 m  rj45 network cable
+          1     1 m  C13 power cord
+
+      """
+  })
+}
+
+test "a longer one doesn't count, and a cord isn't a cable" with scenarios {
+  with_tool(() => {
+    expect reuse_and_shopping(old_server("2m", "2m", ["ports=1,1 length=3m"]), one_rack)
+      == nothing_reused
+  })
+}
+
+test "lengths match however they're written, and a spare may be left over" with scenarios {
+  with_tool(() => {
+    record = old_server("1.000m", "1m", ["ports=2,2 length=2m", "ports=1,1 length=2m"])
+    expect reuse_and_shopping(record, one_rack) == """
+      Reuse
+      =====
+      cord old strip=R1-A outlet=1 length=1m -> cord new strip=R1-A outlet=1 length=1m
+      cord old strip=R1-B outlet=1 length=1m -> cord new strip=R1-B outlet=1 length=1m
+      cable old panel ports=2,2 length=2m -> cable new panel ports=1,1 length=2m
+
+      Shopping list
+      =============
+      None.
+
+      """
+  })
+}
+
+test "a cable that serves no link is reused on another route" with scenarios {
+  with_tool(() => {
+    record = """
+      mounted p1 rack=R1 at=1
+      mounted p2 rack=R2 at=1
+      mounted p3 rack=R3 at=1
+      cable p1 p2 R1 R2 ports=1,1 length=5m
+      cable p2 p1 R2 R1 ports=2,2 length=5m
+      """
+    room = """
+      feed A capacity=2000W
+      feed B capacity=2000W
+      rack R1 height=2U rise=0.5m
+      rack R2 height=2U rise=0.5m
+      rack R3 height=2U rise=0.5m
+      tray R1 R2 length=1m
+      tray R1 R3 length=2m
+      device p1 height=1U weight=1kg power=0W ports=4xrj45
+      device p2 height=1U weight=1kg power=0W ports=4xrj45
+      device p3 height=1U weight=1kg power=0W ports=4xrj45
+      link p1 p2 type=rj45
+      link p3 p1 type=rj45 count=2
+      stock rj45 2m 5m
+      """
+    expect reuse_and_shopping(record, room) == """
+      Reuse
+      =====
+      cable p2 p1 R2 R1 ports=2,2 length=5m -> cable p3 p1 R3 R1 ports=1,2 length=5m
+
+      Shopping list
+      =============
+      Count  Length  Item
+          1     5 m  rj45 network cable
+
+      """
+  })
+}
+
+test "one of the right length is still bought if the old one wouldn't plug in" with scenarios {
+  with_tool(() => {
+    room = one_rack.replace("1xC13", "1xC19,1xC13").replace("4xrj45", "1xsas,4xrj45")
+    expect reuse_and_shopping(old_server("1m", "1m", ["ports=1,1 length=2m"]), room)
+      == nothing_reused
+  })
+}
+
+test "--reuse without --keep exits with 2" with scenarios {
+  with_tool(() => {
+    expect run_command(each("--reuse", "--reuse --save built", "missing --reuse"), input: one_rack)
+      == CommandResult { exit_code: 2, stderr: "rack-layout: --reuse needs --keep\n" }
+    expect read_file("built") is none
+  })
+}
