@@ -52,7 +52,16 @@ fn first_record(room: Room) -> List<Words>? {
   lines_of(records.record_of(room, plan))
 }
 
-data Outcome { taken_out: List<Words>, put_in: List<Words>, saved: List<Words>, printout: Printout }
+data Outcome {
+  taken_out: List<Words>,
+  put_in: List<Words>,
+  saved: List<Words>,
+  printout: Printout,
+
+  // These two are from the report with --reuse.
+  reused: List<Words>,
+  reusing_printout: Printout,
+}
 
 fn plan_again(room: Room, record: [Words], seed: Int) -> Outcome {
   refit = keeping.keep(room, text_of(record))
@@ -64,7 +73,19 @@ fn plan_again(room: Room, record: [Words], seed: Int) -> Outcome {
   printout = printouts.read_printout("{layout}Shopping list{shopping}")
   read_back.check_layout(room, plan, printout)
   saved = lines_of(records.record_of(refit.room, plan))
-  Outcome { taken_out: lines_of(taken_out), put_in: lines_of(put_in), saved, printout }
+
+  reusing = report.render(refit.room, plan, refit.taken_out, is_reusing: true)
+  (unchanged, some(ending)) = reusing.cut_text("Reuse\n=====\n") else panic("no Reuse")
+  (reused, some(shorter)) = ending.cut_text("Shopping list") else panic("no Shopping list")
+  expect "{unchanged}Shopping list{shopping}" == text
+  Outcome {
+    taken_out: lines_of(taken_out),
+    put_in: lines_of(put_in),
+    saved,
+    printout,
+    reused: lines_of(reused),
+    reusing_printout: printouts.read_printout("{layout}Shopping list{shorter}"),
+  }
 }
 
 test "keeping a record just saved changes nothing, with any seed" (
@@ -118,17 +139,45 @@ fn connector_of(room: Room, words: Words) -> Text {
   if words[0] == "cord" { device.plug } else { device.ports[ends(words)[0].1 - 1] }
 }
 
-fn check_shopping(room: Room, outcome: Outcome) {
-  needed = outcome.put_in.filter(words => words[0] != "mounted").map(words => {
+fn check_shopping(room: Room, lines: [Words], printout: Printout) {
+  needed = lines.filter(words => words[0] != "mounted").map(words => {
     purpose = if words[0] == "cord" { "power cord" } else { "network cable" }
     "{connector_of(room, words)} {purpose} {setting(words, "length")}"
   })
 
-  bought = outcome.printout.purchases.flat_map(row => {
+  bought = printout.purchases.flat_map(row => {
     List.filled(row.count, "{row.item} {F64(row.length) / 1000.0}m")
   })
 
   expect bought.sorted() == needed.sorted()
+}
+
+fn is_as_long(one: Words, other: Words) -> Bool {
+  one[0] != "mounted" and one[0] == other[0] and setting(one, "length") == setting(other, "length")
+}
+
+// The old connectors come from the room as it was built, which the program isn't shown.
+fn check_reuse(built: Room, room: Room, outcome: Outcome) {
+  names = room.devices.map(device => device.name)
+  var spares = outcome.taken_out.filter(
+    words => words[0] == "cord" or names.has(words[1]) or names.has(words[2])
+  )
+  var matches = List<Words>(), unmatched = List<Words>()
+  for words in outcome.put_in {
+    first = spares.find_where(spare => {
+      is_as_long(spare, words) and connector_of(built, spare) == connector_of(room, words)
+    })
+
+    if first is some(at) {
+      matches.push(spares.remove(at) + ["->"] + words)
+    } else {
+      unmatched.push(words)
+    }
+  }
+
+  expect outcome.reused == matches
+  check_shopping(room, unmatched, outcome.reusing_printout)
+  expect outcome.reusing_printout.purchases.all(row => row.count > 0)
 }
 
 fn check_ports(room: Room, staying: [Words], put_in: [Words]) {
@@ -144,9 +193,15 @@ fn check_ports(room: Room, staying: [Words], put_in: [Words]) {
 }
 
 // Devices are replaced by their twins and links are dropped, so the old layout would still do.
-fn checked_change(seed: Int) -> Outcome? {
+// With `has_few_lengths`, unlike cords and cables are often equally long.
+fn checked_change(seed: Int, has_few_lengths: Bool = false) -> Outcome? {
   var rng = random.new(seed), room = random_room(seed)
+  if has_few_lengths {
+    for connector in room.stock.keys() { room.stock[connector] = [1000, 2500, 15_000] }
+  }
+
   record = from_memory(edit rng, room, try first_record(room))
+  built = copy room
   room.links.retain(_ => rng.chance(0.8))
   for edit device in room.devices {
     if rng.chance(0.2) { device.name += "-mk2" }
@@ -157,7 +212,8 @@ fn checked_change(seed: Int) -> Outcome? {
   expect outcome.taken_out == expected_take_out(room, record)
   expect things(outcome.saved) == things(staying + outcome.put_in)
   expect outcome.put_in == outcome.saved.filter(words => outcome.put_in.has(words))
-  check_shopping(room, outcome)
+  check_shopping(room, outcome.put_in, outcome.printout)
+  check_reuse(built, room, outcome)
   check_ports(room, staying, outcome.put_in)
   outcome
 }
@@ -176,6 +232,25 @@ test "random changes keep, take out and put in every kind of thing" {
           < each.saved.count(words => words[0] == kind)
     })
   }
+}
+
+test "what's put in is reused if it can be, and otherwise bought" (seed: Int) {
+  _ = checked_change(seed, has_few_lengths: true)
+}
+
+test "random changes reuse cords and cables, and pass over some of the right length" {
+  outcomes =
+    List.filled_by(20, seed => seed).filter_map(seed => checked_change(seed, has_few_lengths: true))
+  for kind in ["cord", "cable"] {
+    expect outcomes.any(each => each.reused.count(words => words[0] == kind) >= 2)
+  }
+
+  expect outcomes.any(each => {
+    reused = text_of(each.reused)
+    left = each.taken_out.filter(words => not reused.contains(words.join(" ")))
+    bought = each.put_in.filter(words => not reused.contains(words.join(" ")))
+    left.any(spare => bought.any(words => is_as_long(spare, words)))
+  })
 }
 
 // A change that calls for nothing new, but that what's installed may not stand.

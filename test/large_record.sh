@@ -1,6 +1,6 @@
 #!/bin/sh
-# Has $PROGRAM save and keep a record of over a million cables, whose last ports have higher numbers
-# than any that a room file may give. It takes about 1 GB.
+# Has $PROGRAM save, keep and reuse a record of over a million cables, whose last ports have higher
+# numbers than any that a room file may give. It takes about 1 GB.
 set -eu
 
 awk -v bundles=101 'BEGIN {
@@ -18,3 +18,9 @@ test "$(tail -n 1 built)" = 'cable x y ports=1010000,1010000 length=1000m'
 "$PROGRAM" room --keep built --save again > plan
 cmp built again
 test "$(sed -n '/^Take out/,$p' plan | grep -c '^None\.$')" -eq 3
+
+# y is replaced, and every one of its cables goes in again.
+sed 's/ y / z /' room > changed
+"$PROGRAM" changed --keep built --reuse > plan
+test "$(awk '$6 == "->" && $4 == $10' plan | wc -l)" -eq 1010000
+test "$(tail -n 1 plan)" = None.
