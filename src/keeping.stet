@@ -81,6 +81,8 @@ fn Keeper.new(room: Room, lines: [Line]) -> Keeper {
 }
 
 pub fn ids_by_name(names: [Text]) -> Map<Text, Size> {
+  claim every name, id in result { id < names.size and names[id] == name }
+
   var ids = Map<Text, Size>()
   for id, name in names { ids[name] = id }
   ids

@@ -3,6 +3,7 @@
 import ./measures { Millimeters, length_word }
 import ./plans { Cord, Part, Plan }
 import ./rooms { Device, Feed, Room, Spot }
+import ./shopping { Product, cables_below, cords_below, times_among, times_used }
 import ./statements { Statement }
 
 // Outlets and ports count from 0 here, and from 1 when they're written.
@@ -93,9 +94,22 @@ pub fn record_of(room: Room, plan: Plan, extent: Extent = :everything) -> Text {
 
 // The parts of a plan, in a saved record's order.
 pub fn parts_of(room: Room, plan: Plan, extent: Extent) -> List<Part> {
+  require plan.cables.size == room.links.size, plan.placements.size == room.devices.size
+  claim if extent == :only_new {
+    every product: Product {
+      times_among(room, plan, result, product) == times_used(room, plan, product)
+    }
+  }
+
   with_kept = extent == :everything
   var parts = List<Part>()
   for id, device in room.devices {
+    invariant every product: Product {
+      with_kept
+        or times_among(room, plan, parts, product)
+          == cords_below(room, plan, product, :a, id) + cords_below(room, plan, product, :b, id)
+    }
+
     if with_kept or device.kept_spot is none { parts.push(:device(id)) }
     for feed in Feed.all {
       cord = plan.placements[id].cord(feed) else continue
@@ -104,6 +118,14 @@ pub fn parts_of(room: Room, plan: Plan, extent: Extent) -> List<Part> {
   }
 
   for id in 0..room.links.size {
+    invariant every product: Product {
+      with_kept
+        or times_among(room, plan, parts, product)
+          == cables_below(room, plan, product, id)
+            + cords_below(room, plan, product, :a, room.devices.size)
+            + cords_below(room, plan, product, :b, room.devices.size)
+    }
+
     if with_kept or not room.kept_cables.has(id) { parts.push(:cable(id)) }
   }
 

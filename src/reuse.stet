@@ -1,9 +1,9 @@
 // Matches new cords and cables with those that are taken out, so that they needn't be bought.
 import ./keeping
 import ./plans { Part, Plan }
-import ./records { End, Entry }
+import ./records { CordEntry, End, Entry }
 import ./rooms { Room }
-import ./shopping { Product }
+import ./shopping { Product, is_product }
 
 pub data Reuse {
   put_in: List<Part>,
@@ -12,19 +12,101 @@ pub data Reuse {
 }
 
 pub fn match_up(room: Room, plan: Plan, taken_out: [Entry]) -> Reuse {
+  require plan.cables.size == room.links.size, plan.placements.size == room.devices.size
+  claim result.sources.size == result.put_in.size and takes_none_twice(result.sources)
+
+  // Nobody is left holding a cord or a cable that's too short or won't plug in.
+  claim every at, source in result.sources {
+    if source is some(from) {
+      from < taken_out.size and can_stand_in(room, plan, taken_out[from], result.put_in[at])
+    }
+  }
+
+  // What isn't reused is bought, and nothing else is.
+  claim every product: Product {
+    (result.to_buy.get(product) else 0) == range_list(0, result.put_in.size).count(
+      at => result.sources[at] is none and is_product(room, plan, result.put_in[at], product)
+    )
+  }
+
+  claim every _, count in result.to_buy { count > 0 }
+
+  // Buying and reusing together cover all that the plan uses and doesn't keep.
+  claim every product: Product {
+    shopping.times_among(room, plan, result.put_in, product)
+      == shopping.times_used(room, plan, product)
+  }
+
   put_in = records.parts_of(room, plan, :only_new)
   needed = put_in.map(part => product_for(room, plan, part))
   sources = first_alike(identify(room, taken_out), needed)
-  var to_buy = Map<Product, Int>()
-  for at, need in needed {
-    if need is some(product) and sources[at] is none { to_buy.increment(product) }
+  prove every at, part in put_in {
+    every product: Product {
+      (needed[at] == product) == is_product(room, plan, part, product)
+    }
   }
 
-  Reuse { put_in, sources, to_buy }
+  Reuse { put_in, sources, to_buy: unmet(needed, sources) }
+}
+
+fn unmet(needed: [Product?], sources: [Size?]) -> Map<Product, Int> {
+  require sources.size == needed.size
+  claim every product: Product {
+    (result.get(product) else 0)
+      == range_list(0, needed.size).count(at => sources[at] is none and needed[at] == product)
+  }
+
+  claim every _, count in result { count > 0 }
+
+  var counts = Map<Product, Int>()
+  for at, need in needed {
+    if need is some(product) and sources[at] is none { counts.increment(product) }
+  }
+
+  counts
+}
+
+spec fn takes_none_twice(sources: [Size?]) -> Bool {
+  every at, source in sources {
+    every earlier in 0..at { source is none or sources[earlier] != source }
+  }
+}
+
+spec fn can_stand_in(room: Room, plan: Plan, entry: Entry, part: Part) -> Bool {
+  any product: Product {
+    was_used_as(room, entry, product) and is_product(room, plan, part, product)
+  }
+}
+
+spec fn was_used_as(room: Room, entry: Entry, product: Product) -> Bool {
+  match entry {
+    :mounted(_) => false
+    :cord(cord) => product.purpose == :power
+      and cord.length == product.length
+      and was_in_outlet(room, cord, product.connector)
+    :cable(cable) => product.purpose == :network
+      and cable.length == product.length
+      and (was_in_port(room, cable.from, product.connector)
+        or was_in_port(room, cable.to, product.connector))
+  }
+}
+
+spec fn was_in_outlet(room: Room, cord: CordEntry, connector: Text) -> Bool {
+  any strip in room.strips {
+    strip.name == cord.strip and strip.outlets.get(cord.outlet) == connector
+  }
+}
+
+spec fn was_in_port(room: Room, end: End, connector: Text) -> Bool {
+  any device in room.devices {
+    device.name == end.device and device.ports.get(end.port) == connector
+  }
 }
 
 // Returns none for a device, which is neither bought nor reused.
 fn product_for(room: Room, plan: Plan, part: Part) -> Product? {
+  claim every product: Product { (result == product) == is_product(room, plan, part, product) }
+
   match part {
     :device(_) => none
     :cord(id, cord) => Product {
@@ -43,6 +125,11 @@ fn product_for(room: Room, plan: Plan, part: Part) -> Product? {
 // A record doesn't name connectors, so each is that of a socket which the cord or cable comes out
 // of. If the room no longer has one, there's no telling what it fits, and it gets none.
 fn identify(room: Room, taken_out: [Entry]) -> List<Product?> {
+  claim result.size == taken_out.size
+  claim every at, found in result {
+    if found is some(product) { was_used_as(room, taken_out[at], product) }
+  }
+
   strips = keeping.ids_by_name(room.strips.map(strip => strip.name))
   devices = keeping.ids_by_name(room.devices.map(device => device.name))
   taken_out.map(entry => product_of(room, strips, devices, entry))
@@ -54,6 +141,13 @@ fn product_of(
   devices: Map<Text, Size>,
   entry: Entry,
 ) -> Product? {
+  proved require every name, id in strips { id < room.strips.size and room.strips[id].name == name }
+  proved require every name, id in devices {
+    id < room.devices.size and room.devices[id].name == name
+  }
+
+  claim if result is some(product) { was_used_as(room, entry, product) }
+
   match entry {
     :mounted(_) => none
     :cord(cord) => {
@@ -74,13 +168,60 @@ fn connector_at(room: Room, devices: Map<Text, Size>, end: End) -> Text? {
 
 // Gives each need in turn the position of the first spare like it that's still free.
 fn first_alike(spares: [Product?], needed: [Product?]) -> List<Size?> {
+  claim result.size == needed.size and takes_none_twice(result)
+  claim every at, source in result {
+    if source is some(from) {
+      from < spares.size and needed[at] is not none and spares[from] == needed[at]
+    }
+  }
+
+  // A spare is only passed over if an earlier need has taken it.
+  claim every at, source in result {
+    every passed in 0..(source else spares.size) {
+      if needed[at] is not none and spares[passed] == needed[at] { result[..at].has(passed) }
+    }
+  }
+
   var free = Map<Product, List<Size>>()  // from the last to the first
   for at, spare in reverse spares {
+    invariant every product, alike in free { is_stack_of(spares, product, alike) }
+    invariant every _, alike in free {
+      every from in alike { at <= from }
+    }
+
+    invariant every from in at..spares.size {
+      if spares[from] is some(product) { free.get(product) is some(alike) and alike.has(from) }
+    }
+
     if spare is some(product) { free.get_or_insert(product, []).push(at) }
   }
 
   var sources = List<Size?>()
-  for need in needed {
+  for done, need in needed {
+    invariant sources.size == done and takes_none_twice(sources)
+    invariant every product, alike in free { is_stack_of(spares, product, alike) }
+    invariant every _, alike in free {
+      every from in alike { not sources.has(from) }
+    }
+
+    invariant every from, spare in spares {
+      if spare is some(product) {
+        sources.has(from) or (free.get(product) is some(alike) and alike.has(from))
+      }
+    }
+
+    invariant every at, source in sources {
+      if source is some(from) {
+        from < spares.size and needed[at] is not none and spares[from] == needed[at]
+      }
+    }
+
+    invariant every at, source in sources {
+      every passed in 0..(source else spares.size) {
+        if needed[at] is not none and spares[passed] == needed[at] { sources[..at].has(passed) }
+      }
+    }
+
     if need is some(product) and edit free.get(product) is some(alike) {
       sources.push(alike.pop())
     } else {
@@ -89,4 +230,12 @@ fn first_alike(spares: [Product?], needed: [Product?]) -> List<Size?> {
   }
 
   sources
+}
+
+spec fn is_stack_of(spares: [Product?], product: Product, positions: [Size]) -> Bool {
+  every at, from in positions {
+    from < spares.size
+      and spares[from] == product
+      and every below in 0..at { positions[below] > from }
+  }
 }
