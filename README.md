@@ -113,10 +113,39 @@ file's syntax and limits.
 | `cable DEVICE DEVICE STOP…`, with stops such as `R1 J R2` from the first device's rack to the second's, or none within a rack | `ports=` of both, such as `1,5`, and `length=` |
 
 A device that's still in the room keeps its place and its cords, and a cable that serves a link
-keeps its ports, route and length, in stock or not. The rest is taken out, and isn't reused.
+keeps its ports, route and length, in stock or not. The rest is taken out.
 
 Nothing that's kept is moved to make room. If it breaks a rule, no layout is possible, and the
 reasons say what's at fault. To have something planned afresh, delete its lines from the record.
+
+### Reusing what's taken out
+
+Add `--reuse` to the last command above, and the tape drive's cord isn't bought again:
+
+    tmp/main changed.room --keep built --reuse --save built
+
+```
+Reuse
+=====
+cord tape strip=R3-B outlet=3 length=1m -> cord web-3 strip=R1-A outlet=7 length=1m
+
+Shopping list
+=============
+Count  Length  Item
+    1     2 m  rj45 network cable
+    1   0.6 m  C13 power cord
+```
+
+Going through "Put in" in order, each cord takes the first cord under "Take out" that has exactly
+its length and its connector and hasn't been taken yet, and each cable takes a cable in the same
+way. The 2 m cable is still bought here, because the tape drive's are `sas` and won't fit an `rj45`
+port. The plan, the rest of the report and the saved record are the same as without `--reuse`. It
+needs `--keep`.
+
+A record doesn't name connectors, so an old cord is taken to have that of its outlet, and an old
+cable that of either of its ports, as the room file now gives them. If that outlet is gone from the
+room, or both ports are, it isn't reused. If you've given such a socket another connector, check
+those matches by hand.
 
 ## What you can rely on
 
@@ -158,7 +187,10 @@ record of a plan that passed, and only after the report has been printed.
 - For a given route or outlet, the planner never asks for more length than the check does. The stock
   length that's picked for a needed length is the shortest that covers it.
 - The quantities that are worked out for the shopping list are exactly those of the plan's cables
-  and cords that aren't kept.
+  and cords that aren't kept. With `--reuse`, each of those is either matched with one that's taken
+  out or counted for the list, never both, and nothing else is counted.
+- Nothing that's taken out is matched twice. A cord is only matched with a cord and a cable with a
+  cable, of exactly its length, that comes out of a socket which has its connector in the room file.
 - A record only marks things as kept, and changes nothing that the room file says.
 
 **Only tested.** Apart from those rules on trays and records, the proofs start after the files have
@@ -169,6 +201,8 @@ been read, and they stop before a plan becomes text. They don't rule out a crash
   rooms are saved, changed and planned again (src/refits.tests). The listed work has to turn the old
   record into the new, the shopping list has to match "Put in", and keeping a record just saved has
   to change nothing.
+- That `--reuse` finds every match that it should, in the right order, prints them rightly and
+  changes nothing else. Its report for those same random changes is compared with a plain model's.
 - That every rule which the kept things break by themselves is found before any search.
 - That a crash or a failing disk leaves the old record or the whole new one.
 - That a value above its limit is refused, and that a room within the limits never overflows. Random
