@@ -151,11 +151,11 @@ those matches by hand.
 
 **Checked on every run.** The layout comes from a search that isn't proved. A separate check
 (src/safety.stet) then goes over it, and the program stops if it fails. It's proved that a run that
-plans a room and exits with 0 has printed the whole report of a plan that passed, and nothing else,
-and that the reader is given the whole file. It's also proved that the only thing saved is the
-record of a plan that passed, and only after the report has been printed.
+plans a room and exits with 0 has read the whole room file, and has printed the whole report of a
+plan that passed and nothing else. It's also proved that the only thing saved is the record of a
+plan that passed, and only after the report has been printed.
 
-**Proved of every plan that passes** (src/promises.stet):
+**Proved of every plan that passes,** for old and new things alike (src/promises.stet):
 
 - No rack unit holds two devices, no outlet two cords and no port two cables.
 - No device sticks out of its rack, no rack is over its `max-weight=`, and a pinned device is in its
@@ -163,9 +163,9 @@ record of a plan that passed, and only after the report has been printed.
 - Every supply has one cord, to a strip in the device's own rack, and every dual-supply device is
   wired to both feeds.
 - Every kept device is in its place, every kept cord has its outlet and length, and every kept cable
-  its ports, route and length. The other rules here cover old and new alike.
-- Every cord and cable is a stock length unless it's kept, and goes into sockets that exist and have
-  its connector.
+  its ports, route and length. Working out from the record what's kept is only tested.
+- Every cord and cable is a stock length unless it's kept. It goes into sockets that exist and match
+  its device's `plug=` or its link's `type=`.
 - No feed or strip is overloaded, however devices share their load or fall back, as long as none
   draws more than its `power=`.
 - A cable between racks follows an unbroken run of trays from one to the other, and a cable within
@@ -186,12 +186,19 @@ record of a plan that passed, and only after the report has been printed.
   passes fit only one run of trays. That their names are printed rightly is only tested.
 - For a given route or outlet, the planner never asks for more length than the check does. The stock
   length that's picked for a needed length is the shortest that covers it.
-- The quantities that are worked out for the shopping list are exactly those of the plan's cables
-  and cords that aren't kept. With `--reuse`, each of those is either matched with one that's taken
-  out or counted for the list, never both, and nothing else is counted.
-- Nothing that's taken out is matched twice. A cord is only matched with a cord and a cable with a
-  cable, of exactly its length, that comes out of a socket which has its connector in the room file.
+- The counts for the shopping list are exactly those of the plan's new cords and cables. With
+  `--reuse`, each of those is either reused or counted, never both, and nothing else is counted.
+- No line under "Take out" is reused twice. A cord only stands in for a cord, and a cable for a
+  cable, of the same length and connector.
 - A record only marks things as kept, and changes nothing that the room file says.
+
+**Neither proved nor checked.** The rules on what's kept or reused take two things on trust:
+
+- That an old cord or cable has the connector that the room file now gives its sockets. If you change
+  that connector, the old one may be kept or reused though it won't fit. Delete its line from the
+  record to have a new one bought.
+- That the record lists each cord and cable once. A repeated line may count as a spare, so one cord
+  can be reused twice, or a cable that's still needed can be taken out.
 
 **Only tested.** Apart from those rules on trays and records, the proofs start after the files have
 been read, and they stop before a plan becomes text. They don't rule out a crash.
