@@ -120,15 +120,25 @@ fn from_memory(edit rng: Rng, room: Room, record: [Words]) -> List<Words> {
   lines
 }
 
-// What the ticket says goes.
-fn expected_take_out(room: Room, record: [Words]) -> List<Words> {
+// Whether a cord or a cable with this connector would plug into its devices.
+fn fits(room: Room, words: Words, connector: Text) -> Bool {
+  if words[0] == "cord" { return device_named(room, words[1]).plug == connector }
+  ends(words).all(((name, port)) => device_named(room, name).ports.get(port - 1) == connector)
+}
+
+// What the ticket says goes. Here and below, the old connectors come from the room as it was built,
+// which the program isn't shown.
+fn expected_take_out(built: Room, room: Room, record: [Words]) -> List<Words> {
   names = room.devices.map(device => device.name)
   var unserved =
     room.links.map(link => ([names[link.from], names[link.to]].sorted(), link.connector))
   record.filter(words => {
     if not names.has(words[1]) { return true }
-    if words[0] != "cable" { return false }
-    at = unserved.find((words[1..3].sorted(), connector_of(room, words))) else return true
+    if words[0] == "mounted" { return false }
+    connector = connector_of(built, words)
+    if words[0] == "cord" { return not fits(room, words, connector) }
+    at = unserved.find((words[1..3].sorted(), connector)) else return true
+    if not fits(room, words, connector) { return true }
     _ = unserved.remove(at)
     false
   })
@@ -156,7 +166,6 @@ fn is_as_long(one: Words, other: Words) -> Bool {
   one[0] != "mounted" and one[0] == other[0] and setting(one, "length") == setting(other, "length")
 }
 
-// The old connectors come from the room as it was built, which the program isn't shown.
 fn check_reuse(built: Room, room: Room, outcome: Outcome) {
   names = room.devices.map(device => device.name)
   var spares = outcome.taken_out.filter(
@@ -192,9 +201,39 @@ fn check_ports(room: Room, staying: [Words], put_in: [Words]) {
   }
 }
 
+// Two connectors may trade places throughout the room, and devices lose or renumber their ports.
+fn rewire(edit rng: Rng, edit room: Room) {
+  if rng.chance(0.5) {
+    for edit strip in room.strips {
+      for edit outlet in strip.outlets { trade(edit outlet, "C13", "C19") }
+    }
+
+    for edit device in room.devices { trade(edit device.plug, "C13", "C19") }
+  }
+
+  if rng.chance(0.5) {
+    for edit link in room.links { trade(edit link.connector, "rj45", "sfp") }
+    for edit device in room.devices {
+      for edit port in device.ports { trade(edit port, "rj45", "sfp") }
+    }
+  }
+
+  for id in room.device_ids() {
+    used = room.links.filter(link => link.from == id or link.to == id).map(link => link.connector)
+    edit ports = room.devices[id].ports
+    if rng.chance(0.3) { ports.retain(port => used.has(port)) }
+    if rng.chance(0.3) { rng.shuffle(edit ports) }
+  }
+}
+
+fn trade(edit connector: Text, one: Text, other: Text) {
+  if connector == one { connector = other } else if connector == other { connector = one }
+}
+
 // Devices are replaced by their twins and links are dropped, so the old layout would still do.
-// With `has_few_lengths`, unlike cords and cables are often equally long.
-fn checked_change(seed: Int, has_few_lengths: Bool = false) -> Outcome? {
+// With `has_few_lengths`, unlike cords and cables are often equally long. `is_rewired` needs that,
+// so that every connector has the same stock.
+fn checked_change(seed: Int, has_few_lengths: Bool = false, is_rewired: Bool = false) -> Outcome? {
   var rng = random.new(seed), room = random_room(seed)
   if has_few_lengths {
     for connector in room.stock.keys() { room.stock[connector] = [1000, 2500, 15_000] }
@@ -207,9 +246,13 @@ fn checked_change(seed: Int, has_few_lengths: Bool = false) -> Outcome? {
     if rng.chance(0.2) { device.name += "-mk2" }
   }
 
+  if is_rewired { rewire(edit rng, edit room) }
   outcome = plan_again(room, record, seed)
   staying = record.filter(words => not outcome.taken_out.has(words))
-  expect outcome.taken_out == expected_take_out(room, record)
+  expect staying.all(
+    words => words[0] == "mounted" or fits(room, words, connector_of(built, words))
+  )
+  expect outcome.taken_out == expected_take_out(built, room, record)
   expect things(outcome.saved) == things(staying + outcome.put_in)
   expect outcome.put_in == outcome.saved.filter(words => outcome.put_in.has(words))
   check_shopping(room, outcome.put_in, outcome.printout)
@@ -251,6 +294,22 @@ test "random changes reuse cords and cables, and pass over some of the right len
     bought = each.put_in.filter(words => not reused.contains(words.join(" ")))
     left.any(spare => bought.any(words => is_as_long(spare, words)))
   })
+}
+
+test "whatever happens to the sockets, what's kept or reused plugs in" (seed: Int) {
+  _ = checked_change(seed, has_few_lengths: true, is_rewired: true)
+}
+
+test "rewired rooms lose cords and cables from devices that stay, and reuse some of them" {
+  outcomes = List
+    .filled_by(20, seed => seed)
+    .filter_map(seed => checked_change(seed, has_few_lengths: true, is_rewired: true))
+  for kind in ["cord", "cable"] {
+    expect outcomes.any(each => {
+      gone = each.taken_out.filter(words => words[0] == "mounted").map(words => words[1])
+      each.reused.any(words => words[0] == kind and not words[1..3].any(name => gone.has(name)))
+    })
+  }
 }
 
 // A change that calls for nothing new, but that what's installed may not stand.
