@@ -1,12 +1,8 @@
 # Notes
 
-## Open questions for the owner
-- **Is it right that `--reuse` also goes by connector?** The ticket matches on length alone, but in its own example the 2 m cable that's taken out is `sas` and the new one is `rj45`. That would break rule 2, so an old cord or cable with another connector is passed over, and the example still buys its cable.
-- **Should a record name connectors?** It doesn't, so they're read from the room file as it is now. That leaves two gaps. A cord whose outlet is gone, or a cable both of whose ports are gone, can't be shown to fit and is never reused. And if a socket is given another connector in the room file, what was plugged into it is taken to have the new one. Naming them would close both, but would change what `--save` writes.
-
 ## Rules that must always hold
 1. Every device has its own space inside a rack, where it was pinned if it was, and no rack carries more than it's rated for.
-2. No outlet or port is used twice, every supply has a cord, and every plug fits its socket, even on a cord or cable that's reused.
+2. No outlet or port is used twice, every supply has a cord, and every plug fits its socket, even on a cord or cable that's kept or reused. Where a record's line names no connector, the room file's is taken on trust.
 3. Whichever feed fails, every dual-supply device stays on, and no feed or power strip is overloaded.
 4. Every cable and cord covers its real path, slack included, and is a stock length unless it's kept. A printed route means just one run of trays.
 5. Losing one rack or one feed never takes out both halves of a redundant pair.
@@ -38,11 +34,11 @@
 - The limit on a count is for one number, so several `link` lines, or several groups in `ports=` or `outlets=`, may add up to more.
 - An unknown setting is refused, so a misspelled limit can't be ignored.
 - Lines end with LF or CR LF. Any other line break inside a line is refused, so a comment can't hide the statement after it.
-- A recorded device that's still in the room stays, with all of its cords. So a cord too many, a second one to a feed, or one whose outlet no longer fits is a broken rule (exit 1), and isn't taken out.
-- Each recorded cable, in the record's order, serves the first unserved link between its devices, either way round, that has its ports' connector. It's then printed and saved in the link's direction. One that's taken out is listed in the record's direction.
+- A recorded device that's still in the room stays, with all of its cords but those whose `plug=` isn't its own. So a cord too many, a second one to a feed, or one whose outlet no longer fits is a broken rule (exit 1), and isn't taken out.
+- Each recorded cable, in the record's order, serves the first unserved link between its devices, either way round, that has its ports' connector. If it names another, it serves none. It's then printed and saved in the link's direction. One that's taken out is listed in the record's direction.
 - A cable's stops run from its first device's rack to its second's. Real trays that lead anywhere else, or the other way, are a broken rule (exit 1). A single stop is malformed (exit 2).
 - A recorded `at=` that leaves a device sticking out of its rack is a broken rule (exit 1). As in a room file, one above 1,000,000 is malformed. The number of an outlet or a port has no limit, since their groups may add up to any number.
-- A line that's taken out may name racks, strips, outlets, stops and trays that the room lacks.
+- A line that's taken out may name racks, strips, outlets, stops and trays that the room lacks. A cable with no `type=` between two of the room's devices still needs ports that exist and match (exit 2).
 - Of several mistakes in a record, a malformed line is reported first, and otherwise the earliest.
 - The rules that what stays breaks are listed together with any other reasons why no layout is possible. A cord or a cable with several faults of its own is listed for the first.
 - A missing `--keep` file is refused, even if `--save` names it too.

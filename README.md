@@ -84,16 +84,16 @@ The report still shows the whole room, and ends with the work to do:
 Take out
 ========
 mounted tape rack=R3 at=3
-cord tape strip=R3-B outlet=3 length=1m
-cable backup tape ports=3,1 length=2m
-cable backup tape ports=4,2 length=2m
+cord tape strip=R3-B outlet=3 length=1m plug=C13
+cable backup tape ports=3,1 length=2m type=sas
+cable backup tape ports=4,2 length=2m type=sas
 
 Put in
 ======
 mounted web-3 rack=R1 at=9
-cord web-3 strip=R1-A outlet=7 length=1m
-cord web-3 strip=R1-B outlet=6 length=0.6m
-cable web-3 switch-1 ports=1,4 length=2m
+cord web-3 strip=R1-A outlet=7 length=1m plug=C13
+cord web-3 strip=R1-B outlet=6 length=0.6m plug=C13
+cable web-3 switch-1 ports=1,4 length=2m type=rj45
 
 Shopping list
 =============
@@ -106,14 +106,21 @@ Count  Length  Item
 A record has lines like those. It may be handwritten, partial or empty, in any order, with the room
 file's syntax and limits.
 
-| Line | Needs |
-|-|-|
-| `mounted DEVICE` | `rack=`, and `at=` its lowest unit |
-| `cord DEVICE` | `strip=`, `outlet=` and `length=` |
-| `cable DEVICE DEVICE STOP…`, with stops such as `R1 J R2` from the first device's rack to the second's, or none within a rack | `ports=` of both, such as `1,5`, and `length=` |
+| Line | Needs | May have |
+|-|-|-|
+| `mounted DEVICE` | `rack=`, and `at=` its lowest unit | |
+| `cord DEVICE` | `strip=`, `outlet=` and `length=` | `plug=`, its connector |
+| `cable DEVICE DEVICE STOP…`, with stops such as `R1 J R2` from the first device's rack to the second's, or none within a rack | `ports=` of both, such as `1,5`, and `length=` | `type=`, its connector |
 
 A device that's still in the room keeps its place and its cords, and a cable that serves a link
-keeps its ports, route and length, in stock or not. The rest is taken out.
+keeps its ports, route and length, in stock or not. The rest is taken out. So is a cord whose `plug=`
+isn't its device's, and a cable unless both of its ports exist and have its `type=`.
+
+A saved record and "Put in" always name connectors, and "Take out" names those that the record did.
+**A line that names none is taken to have the connector that the room file now gives it,** and is
+saved with that if it stays. So before you change a connector, add it to such lines, or run `--keep`
+and `--save` on the room as it is. Otherwise an old cord or cable may be kept or reused though it
+won't fit.
 
 Nothing that's kept is moved to make room. If it breaks a rule, no layout is possible, and the
 reasons say what's at fault. To have something planned afresh, delete its lines from the record.
@@ -127,7 +134,7 @@ Add `--reuse` to the last command above, and the tape drive's cord isn't bought 
 ```
 Reuse
 =====
-cord tape strip=R3-B outlet=3 length=1m -> cord web-3 strip=R1-A outlet=7 length=1m
+cord tape strip=R3-B outlet=3 length=1m plug=C13 -> cord web-3 strip=R1-A outlet=7 length=1m plug=C13
 
 Shopping list
 =============
@@ -142,10 +149,10 @@ way. The 2 m cable is still bought here, because the tape drive's are `sas` and 
 port. The plan, the rest of the report and the saved record are the same as without `--reuse`. It
 needs `--keep`.
 
-A record doesn't name connectors, so an old cord is taken to have that of its outlet, and an old
-cable that of either of its ports, as the room file now gives them. If that outlet is gone from the
-room, or both ports are, it isn't reused. If you've given such a socket another connector, check
-those matches by hand.
+It goes by the connector that the line names, even if the old sockets have changed or gone. If the
+line names none, a cord is taken to have that of its outlet, and a cable that of either of its
+ports, as the room file now gives them. If that outlet is gone from the room, or both ports are, it
+isn't reused.
 
 ## What you can rely on
 
@@ -194,9 +201,8 @@ plan that passed, and only after the report has been printed.
 
 **Neither proved nor checked.** The rules on what's kept or reused take two things on trust:
 
-- That an old cord or cable has the connector that the room file now gives its sockets. If you change
-  that connector, the old one may be kept or reused though it won't fit. Delete its line from the
-  record to have a new one bought.
+- That an old cord or cable has the connector that its line names, or if that names none, the one
+  that the room file now gives its sockets.
 - That the record lists each cord and cable once. A repeated line may count as a spare, so one cord
   can be reused twice, or a cable that's still needed can be taken out.
 
@@ -205,9 +211,9 @@ been read, and they stop before a plan becomes text. They don't rule out a crash
 
 - Reading the file: random rooms are written out, and have to be read back the same.
 - Reading a record, deciding what stays, and writing "Take out", "Put in" and the new record. Random
-  rooms are saved, changed and planned again (src/refits.tests). The listed work has to turn the old
-  record into the new, the shopping list has to match "Put in", and keeping a record just saved has
-  to change nothing.
+  rooms are saved, changed and planned again (src/refits.tests), some with other connectors. The
+  listed work has to turn the old record into the new, what's kept has to plug in, the shopping list
+  has to match "Put in", and keeping a record just saved has to change nothing.
 - That `--reuse` finds every match that it should, in the right order, prints them rightly and
   changes nothing else. Its report for those same random changes is compared with a plain model's.
 - That every rule which the kept things break by themselves is found before any search.

@@ -77,7 +77,7 @@ test "a kept device has to be inside its rack, and where it's pinned" {
 test "a kept cord needs its own outlet, which fits it and is in its rack and in reach" {
   expect if_record_changes("A1 outlet=2", "A1 outlet=1")
     == ["the kept cords of db and sw1 share outlet 1 of A1"]
-  expect if_record_changes("A1 outlet=2", "A1 outlet=3")
+  expect if_record_changes("A1 outlet=2", each("A1 outlet=3", "A1 outlet=3 plug=C13"))
     == ["the kept cord from sw1 to outlet 3 of A1 has a C13 plug in a C19 outlet"]
   expect if_record_changes("A1 outlet=2", "A2 outlet=2")
     == ["the kept cord from sw1 to outlet 2 of A2 leaves its rack, R1"]

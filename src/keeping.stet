@@ -115,6 +115,7 @@ fn Keeper.add_mount(edit self, mount: MountEntry, line: Int) -> Bool {
 
 fn Keeper.add_cord(edit self, cord: CordEntry) -> Bool {
   id = @mounted_device(cord.device) else return false
+  if cord.plug is some(plug) and plug != @room.devices[id].plug { return false }
   strip = @strips.get(cord.strip) else fail unknown("strip", cord.strip)
   if cord.outlet >= @room.strips[strip].outlets.size {
     fail Refusal { message: "{cord.strip} has no outlet {cord.outlet + 1}" }
@@ -127,6 +128,11 @@ fn Keeper.add_cord(edit self, cord: CordEntry) -> Bool {
 fn Keeper.add_cable(edit self, cable: CableEntry) -> Bool {
   ends = (@mounted_device(cable.from.device), @mounted_device(cable.to.device))
   (some(from), some(to)) = ends else return false
+  if cable.connector is some(named) {
+    if @room.devices[from].ports.get(cable.from.port) != named { return false }
+    if @room.devices[to].ports.get(cable.to.port) != named { return false }
+  }
+
   (connector, other) = (@connector_at(from, cable.from), @connector_at(to, cable.to))
   if connector != other {
     fail Refusal {

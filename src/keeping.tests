@@ -59,6 +59,24 @@ test "what goes is listed in the record's order, and may name what the room lack
   expect records.write(refit.taken_out) == gone and refit.room.kept_cables.keys() == [0]
 }
 
+test "a cord with another plug goes, even if its strip or outlet has gone too" {
+  cord =
+    "cord a {each("strip=P outlet=1", "strip=P outlet=3", "strip=Q outlet=1")} length=1m plug=C19\n"
+  refit = refit_with(cord)
+  expect records.write(refit.taken_out) == cord and refit.room.devices[0].kept_cords == []
+}
+
+test "a cable goes unless both of its ports have its connector, and leaves its link to the next" {
+  cable =
+    "cable a b R1 door R2 ports={each("1,1", "1,5", "5,1", "6,5", "5,6")} length=1m type=sfp\n"
+  refit = refit_with(cable)
+  expect records.write(refit.taken_out) == cable and refit.room.kept_cables.is_empty()
+
+  misfit = "cable a b ports=1,1 length=1m type=sfp\n"
+  next = refit_with("{misfit}cable a b ports=5,5 length=2m type=sfp")
+  expect records.write(next.taken_out) == misfit and next.room.kept_cables.keys() == [0]
+}
+
 const mistakes: List<(Text, Text)> = [
   ("mounted gone rack=R1 at=1", "gone is already mounted on line 3"),
   ("mounted a rack=R1 at=2", "a is already mounted on line 1"),
@@ -67,6 +85,9 @@ const mistakes: List<(Text, Text)> = [
   ("cord typo strip=P outlet=1 length=1m", "the record doesn't mount typo"),
   ("cord a strip=Q outlet=1 length=1m", "there's no strip named Q"),
   ("cord a strip=P outlet=3 length=1m", "P has no outlet 3"),
+  ("cord a strip=P outlet=3 length=1m plug=C13", "P has no outlet 3"),
+  ("cord new strip=P outlet=1 length=1m plug=C19", "the record doesn't mount new"),
+  ("cable a new ports=9,9 length=1m type=sas", "the record doesn't mount new"),
   ("cable gone new ports=1,1 length=1m", "the record doesn't mount new"),
   ("cable a b ports=6,1 length=1m", "a has no port 6"),
   ("cable a b ports=1,6 length=1m", "b has no port 6"),

@@ -24,10 +24,10 @@ const stocked_racks = "{two_racks}\n{stock}"
 
 const first_record = """
   mounted db rack=R1 at=1
-  cord db strip=R1-A outlet=1 length=1m
-  cord db strip=R1-B outlet=1 length=1m
+  cord db strip=R1-A outlet=1 length=1m plug=C13
+  cord db strip=R1-B outlet=1 length=1m plug=C13
   mounted panel rack=R2 at=1
-  cable db panel R1 J R2 ports=1,1 length=7.5m
+  cable db panel R1 J R2 ports=1,1 length=7.5m type=rj45
 
   """
 
@@ -94,7 +94,7 @@ test "a room is saved, changed and planned again, and then needs nothing more" w
 
       Put in
       ======
-      cable panel db R2 R1 ports=2,2 length=5m
+      cable panel db R2 R1 ports=2,2 length=5m type=rj45
 
       Shopping list
       =============
@@ -102,7 +102,8 @@ test "a room is saved, changed and planned again, and then needs nothing more" w
           1     5 m  rj45 network cable
 
       """
-    expect read_file("built") == "{first_record}cable panel db R2 R1 ports=2,2 length=5m\n"
+    expect read_file("built")
+      == "{first_record}cable panel db R2 R1 ports=2,2 length=5m type=rj45\n"
 
     (layout, _) = run.stdout.cut_text("Put in")
     expect run_command("--keep built --seed 7", input: changed) == CommandResult {
@@ -194,10 +195,10 @@ test "a device is added around a handwritten record" with scenarios {
       Put in
       ======
       mounted db rack=R1 at=3
-      cord db strip=R1-A outlet=2 length=1m
-      cord db strip=R1-B outlet=1 length=1m
-      cable db sw ports=1,1 length=2m
-      cable db sw ports=2,3 length=2m
+      cord db strip=R1-A outlet=2 length=1m plug=C13
+      cord db strip=R1-B outlet=1 length=1m plug=C13
+      cable db sw ports=1,1 length=2m type=rj45
+      cable db sw ports=2,3 length=2m type=rj45
 
       Shopping list
       =============
@@ -243,9 +244,9 @@ test "a new device takes the units, outlets, ports and power of one that goes" w
       Put in
       ======
       mounted nas rack=R1 at=3
-      cord nas strip=R1-A outlet=2 length=1m
-      cord nas strip=R1-B outlet=1 length=1m
-      cable nas sw ports=1,1 length=2m
+      cord nas strip=R1-A outlet=2 length=1m plug=C13
+      cord nas strip=R1-B outlet=1 length=1m plug=C13
+      cable nas sw ports=1,1 length=2m type=rj45
 
       Shopping list
       =============

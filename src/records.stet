@@ -6,10 +6,11 @@ import ./rooms { Device, Feed, Room, Spot }
 import ./shopping { Product, cables_below, cords_below, times_among, times_used }
 import ./statements { Statement }
 
-// Outlets and ports count from 0 here, and from 1 when they're written.
+// Outlets and ports count from 0 here, and from 1 when they're written. A line that's read needn't
+// name its plug or its connector.
 pub data MountEntry { device: Text, rack: Text, bottom: Int }
-pub data CordEntry { device: Text, strip: Text, outlet: Size, length: Millimeters }
-pub data CableEntry { from: End, to: End, stops: List<Text>, length: Millimeters }
+pub data CordEntry { device: Text, strip: Text, outlet: Size, length: Millimeters, plug: Text? }
+pub data CableEntry { from: End, to: End, stops: List<Text>, length: Millimeters, connector: Text? }
 pub data End { device: Text, port: Size }
 
 pub type Entry = mounted(MountEntry) | cord(CordEntry) | cable(CableEntry)
@@ -48,6 +49,7 @@ fn read_cord(edit statement: Statement) -> CordEntry {
     strip: statement.text("strip"),
     outlet: statement.socket("outlet"),
     length: statement.length("length"),
+    plug: if statement.has("plug") { statement.text("plug") } else { none },
   }
 }
 
@@ -66,6 +68,7 @@ fn read_cable(edit statement: Statement) -> CableEntry {
     to: End { device: to, port: ports.1 },
     stops,
     length: statement.length("length"),
+    connector: if statement.has("type") { statement.text("type") } else { none },
   }
 }
 
@@ -76,12 +79,14 @@ pub fn line_for(entry: Entry) -> Text {
     :mounted(mount) => "mounted {mount.device} rack={mount.rack} at={mount.bottom}"
     :cord(cord) => {
       socket = "strip={cord.strip} outlet={cord.outlet + 1}"
-      "cord {cord.device} {socket} length={length_word(cord.length)}"
+      plug = cord.plug.map(name => " plug={name}") else ""
+      "cord {cord.device} {socket} length={length_word(cord.length)}{plug}"
     }
     :cable(cable) => {
       names = ([cable.from.device, cable.to.device] + cable.stops).join(" ")
       ports = "{cable.from.port + 1},{cable.to.port + 1}"
-      "cable {names} ports={ports} length={length_word(cable.length)}"
+      connector = cable.connector.map(name => " type={name}") else ""
+      "cable {names} ports={ports} length={length_word(cable.length)}{connector}"
     }
   }
 }
@@ -149,8 +154,13 @@ fn mount_entry(room: Room, device: Device, spot: Spot) -> Entry {
 }
 
 fn cord_entry(room: Room, device: Device, cord: Cord) -> Entry {
-  strip = room.strips[cord.strip].name
-  :cord(CordEntry { device: device.name, strip, outlet: cord.outlet, length: cord.length })
+  :cord(CordEntry {
+    device: device.name,
+    strip: room.strips[cord.strip].name,
+    outlet: cord.outlet,
+    length: cord.length,
+    plug: device.plug,
+  })
 }
 
 fn cable_entry(room: Room, plan: Plan, id: Size) -> Entry {
@@ -162,5 +172,6 @@ fn cable_entry(room: Room, plan: Plan, id: Size) -> Entry {
     to: End { device: room.devices[link.to].name, port: cable.to_port },
     stops: if cable.route.is_empty() { [] } else { room.stops_along(start, cable.route) },
     length: cable.length,
+    connector: link.connector,
   })
 }

@@ -16,6 +16,12 @@ test "a handwritten record is read, and written in the saved form" {
   expect read_record(each("", "\n# nothing yet\n")) == []
 }
 
+test "a connector is written last, and only if the line named one" {
+  expect rewritten(
+    "cord a plug=C19 strip=P outlet=3 length=1m\ncable a b type=sas ports=1,5 length=2m"
+  ) == "cord a strip=P outlet=3 length=1m plug=C19\ncable a b ports=1,5 length=2m type=sas\n"
+}
+
 // A room may have that many, so a saved record may name them.
 test "an outlet or a port may be past the millionth" {
   text = "cord a strip=P outlet=1000001 length=0m\ncable a b ports=1,9300000 length=0.001m\n"
@@ -43,6 +49,9 @@ const mistakes: List<(Text, Text)> = [
   ("cable a b ports=1,0 length=1m", "ports=1,0: {two_ports}"),
   ("cable a b ports=1,2,3 length=1m", "ports=1,2,3: {two_ports}"),
   ("cable a b ports=1,1", "cable needs length="),
+  ("cable a b ports=1,1 length=1m type=", "type= needs a value"),
+  ("cable a b ports=1,1 length=1m plug=C13", "cable has no setting plug="),
+  ("cord a strip=P outlet=1 length=1m type=C13", "cord has no setting type="),
 ]
 
 test "a malformed line is reported with its number" {

@@ -35,11 +35,27 @@ fn ends(cable: Words) -> List<(Text, Int)> {
   [(cable[1], ports[0]), (cable[2], ports[1])]
 }
 
+// The position of a cable's `ports=`, which follows its stops.
+fn ports_at(cable: Words) -> Int {
+  cable.find_where(word => word.starts_with("ports=")) else panic("there's no ports=")
+}
+
 fn turned(words: Words) -> Words {
   if words[0] != "cable" { return words }
   start: Words = ["cable", words[2], words[1]]
-  end: Words = ["ports={ends(words)[1].1},{ends(words)[0].1}", words[words.size - 1]]
-  start + words[3..words.size - 2].reversed() + end
+  ports: Words = ["ports={ends(words)[1].1},{ends(words)[0].1}"]
+  start + words[3..ports_at(words)].reversed() + ports + words[ports_at(words) + 1..]
+}
+
+fn is_connector(word: Str) -> Bool { word.starts_with("plug=") or word.starts_with("type=") }
+
+fn without_connector(words: Words) -> Words { words.filter(word => not is_connector(word)) }
+
+// The line as it's saved, which ends with the connector that the room gives it.
+fn with_connector(room: Room, words: Words) -> Words {
+  if words[0] == "mounted" { return words }
+  key = if words[0] == "cord" { "plug" } else { "type" }
+  without_connector(words) + ["{key}={connector_of(room, words)}"]
 }
 
 // The same for any order of the lines, and either direction of a cable.
@@ -168,9 +184,10 @@ fn is_as_long(one: Words, other: Words) -> Bool {
 
 fn check_reuse(built: Room, room: Room, outcome: Outcome) {
   names = room.devices.map(device => device.name)
-  var spares = outcome.taken_out.filter(
-    words => words[0] == "cord" or names.has(words[1]) or names.has(words[2])
-  )
+  var spares = outcome.taken_out.filter(words => {
+    words[0] == "cord" or words.any(is_connector) or names.has(words[1]) or names.has(words[2])
+  })
+
   var matches = List<Words>(), unmatched = List<Words>()
   for words in outcome.put_in {
     first = spares.find_where(spare => {
@@ -239,21 +256,28 @@ fn checked_change(seed: Int, has_few_lengths: Bool = false, is_rewired: Bool = f
     for connector in room.stock.keys() { room.stock[connector] = [1000, 2500, 15_000] }
   }
 
-  record = from_memory(edit rng, room, try first_record(room))
+  var record = from_memory(edit rng, room, try first_record(room))
   built = copy room
   room.links.retain(_ => rng.chance(0.8))
   for edit device in room.devices {
     if rng.chance(0.2) { device.name += "-mk2" }
   }
 
-  if is_rewired { rewire(edit rng, edit room) }
+  // Only a line that names its connector can be trusted once the sockets have changed.
+  if is_rewired {
+    rewire(edit rng, edit room)
+  } else {
+    record = record.map(words => if rng.chance(0.5) { without_connector(words) } else { words })
+  }
+
   outcome = plan_again(room, record, seed)
   staying = record.filter(words => not outcome.taken_out.has(words))
   expect staying.all(
     words => words[0] == "mounted" or fits(room, words, connector_of(built, words))
   )
   expect outcome.taken_out == expected_take_out(built, room, record)
-  expect things(outcome.saved) == things(staying + outcome.put_in)
+  expect things(outcome.saved)
+    == things((staying + outcome.put_in).map(words => with_connector(room, words)))
   expect outcome.put_in == outcome.saved.filter(words => outcome.put_in.has(words))
   check_shopping(room, outcome.put_in, outcome.printout)
   check_reuse(built, room, outcome)
@@ -343,16 +367,19 @@ fn misrecord(edit rng: Rng, room: Room, edit words: Words) {
     (_, true) => {
       lowest =
         device_named(room, words[1]).ports.find(connector_of(room, words)) else panic("it has one")
-      words[words.size - 2] = "ports={lowest + 1},{ends(words)[1].1}"
+      words[ports_at(words)] = "ports={lowest + 1},{ends(words)[1].1}"
     }
-    (_, false) => words[3..words.size - 2].reverse()
+    (_, false) => words[3..ports_at(words)].reverse()
   }
 }
 
 // Returns whether it's called impossible. The planner panics if a plan fails the safety check.
 fn is_refused_when_disturbed(seed: Int) -> Bool {
   var rng = random.new(seed), room = random_room(seed)
-  var record = first_record(room) else return false
+  saved = first_record(room) else return false
+
+  // A cord that named its plug would be replaced if its device got another.
+  var record = saved.map(words => without_connector(words))
   at = rng.below(record.size)
   if rng.chance(0.5) {
     tighten(edit rng, edit room)
@@ -363,7 +390,7 @@ fn is_refused_when_disturbed(seed: Int) -> Bool {
   outcome = plan_again(room, record, seed) catch NoPlan.impossible(_) { return true }
   expect outcome.taken_out == []
     and outcome.put_in == []
-    and things(outcome.saved) == things(record)
+    and things(outcome.saved) == things(record.map(words => with_connector(room, words)))
   false
 }
 

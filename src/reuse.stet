@@ -83,11 +83,19 @@ spec fn was_used_as(room: Room, entry: Entry, product: Product) -> Bool {
     :mounted(_) => false
     :cord(cord) => product.purpose == :power
       and cord.length == product.length
-      and was_in_outlet(room, cord, product.connector)
+      and if cord.plug is some(plug) {
+        plug == product.connector
+      } else {
+        was_in_outlet(room, cord, product.connector)
+      }
     :cable(cable) => product.purpose == :network
       and cable.length == product.length
-      and (was_in_port(room, cable.from, product.connector)
-        or was_in_port(room, cable.to, product.connector))
+      and if cable.connector is some(connector) {
+        connector == product.connector
+      } else {
+        was_in_port(room, cable.from, product.connector)
+          or was_in_port(room, cable.to, product.connector)
+      }
   }
 }
 
@@ -122,8 +130,8 @@ fn product_for(room: Room, plan: Plan, part: Part) -> Product? {
   }
 }
 
-// A record doesn't name connectors, so each is that of a socket which the cord or cable comes out
-// of. If the room no longer has one, there's no telling what it fits, and it gets none.
+// A line that names no connector is taken to have that of a socket which the cord or cable comes
+// out of. If the room no longer has one, there's no telling what it fits, and it gets none.
 fn identify(room: Room, taken_out: [Entry]) -> List<Product?> {
   claim result.size == taken_out.size
   claim every at, found in result {
@@ -151,12 +159,14 @@ fn product_of(
   match entry {
     :mounted(_) => none
     :cord(cord) => {
-      connector = try room.strips[try strips.get(cord.strip)].outlets.get(cord.outlet)
+      connector =
+        cord.plug else try room.strips[try strips.get(cord.strip)].outlets.get(cord.outlet)
       Product { purpose: :power, connector, length: cord.length }
     }
     :cable(cable) => {
-      connector =
-        try (connector_at(room, devices, cable.from) else connector_at(room, devices, cable.to))
+      connector = cable.connector
+        else connector_at(room, devices, cable.from)
+        else try connector_at(room, devices, cable.to)
       Product { purpose: :network, connector, length: cable.length }
     }
   }

@@ -57,9 +57,9 @@ test "a server that's replaced leaves nothing to buy, and then nothing to reuse"
     expect reuse_and_shopping(old_server("1m", "1m", ["ports=1,1 length=2m"]), one_rack) == """
       Reuse
       =====
-      cord old strip=R1-A outlet=1 length=1m -> cord new strip=R1-A outlet=1 length=1m
-      cord old strip=R1-B outlet=1 length=1m -> cord new strip=R1-B outlet=1 length=1m
-      cable old panel ports=1,1 length=2m -> cable new panel ports=1,1 length=2m
+      cord old strip=R1-A outlet=1 length=1m -> cord new strip=R1-A outlet=1 length=1m plug=C13
+      cord old strip=R1-B outlet=1 length=1m -> cord new strip=R1-B outlet=1 length=1m plug=C13
+      cable old panel ports=1,1 length=2m -> cable new panel ports=1,1 length=2m type=rj45
 
       Shopping list
       =============
@@ -77,7 +77,7 @@ test "without --reuse, everything that's put in is bought" with scenarios {
     write_file("built", old_server("1m", "1m", ["ports=1,1 length=2m"]))
     run = run_command("--keep built", input: one_rack)
     expect run.exit_code == 0 and run.stdout.ends_with("""
-      cable new panel ports=1,1 length=2m
+      cable new panel ports=1,1 length=2m type=rj45
 
       Shopping list
       =============
@@ -95,9 +95,9 @@ test "each takes the first of its length that's left, and the rest are bought" w
     expect reuse_and_shopping(old_server("2m", "1m", cables), "{one_rack} count=3") == """
       Reuse
       =====
-      cord old strip=R1-B outlet=1 length=1m -> cord new strip=R1-A outlet=1 length=1m
-      cable old panel ports=3,3 length=2m -> cable new panel ports=1,1 length=2m
-      cable old panel ports=2,2 length=2m -> cable new panel ports=2,2 length=2m
+      cord old strip=R1-B outlet=1 length=1m -> cord new strip=R1-A outlet=1 length=1m plug=C13
+      cable old panel ports=3,3 length=2m -> cable new panel ports=1,1 length=2m type=rj45
+      cable old panel ports=2,2 length=2m -> cable new panel ports=2,2 length=2m type=rj45
 
       Shopping list
       =============
@@ -122,9 +122,9 @@ test "lengths match however they're written, and a spare may be left over" with 
     expect reuse_and_shopping(record, one_rack) == """
       Reuse
       =====
-      cord old strip=R1-A outlet=1 length=1m -> cord new strip=R1-A outlet=1 length=1m
-      cord old strip=R1-B outlet=1 length=1m -> cord new strip=R1-B outlet=1 length=1m
-      cable old panel ports=2,2 length=2m -> cable new panel ports=1,1 length=2m
+      cord old strip=R1-A outlet=1 length=1m -> cord new strip=R1-A outlet=1 length=1m plug=C13
+      cord old strip=R1-B outlet=1 length=1m -> cord new strip=R1-B outlet=1 length=1m plug=C13
+      cable old panel ports=2,2 length=2m -> cable new panel ports=1,1 length=2m type=rj45
 
       Shopping list
       =============
@@ -161,7 +161,7 @@ test "a cable that serves no link is reused on another route" with scenarios {
     expect reuse_and_shopping(record, room) == """
       Reuse
       =====
-      cable p2 p1 R2 R1 ports=2,2 length=5m -> cable p3 p1 R3 R1 ports=1,2 length=5m
+      cable p2 p1 R2 R1 ports=2,2 length=5m -> cable p3 p1 R3 R1 ports=1,2 length=5m type=rj45
 
       Shopping list
       =============

@@ -13,7 +13,7 @@ awk -v bundles=101 'BEGIN {
 }' > room
 
 "$PROGRAM" room --save built > /dev/null
-test "$(tail -n 1 built)" = 'cable x y ports=1010000,1010000 length=1000m'
+test "$(tail -n 1 built)" = 'cable x y ports=1010000,1010000 length=1000m type=f'
 
 "$PROGRAM" room --keep built --save again > plan
 cmp built again
