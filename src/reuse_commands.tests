@@ -187,3 +187,30 @@ test "--reuse without --keep exits with 2" with scenarios {
     expect read_file("built") is none
   })
 }
+
+test "a repeated line is refused, and never counts as a spare" with scenarios {
+  with_tool(() => {
+    (device, lines, message) = each(
+      (
+        "new",
+        "cable new panel ports=1,1 length=2m\ncable panel new ports=1,1 length=2m",
+        "line 5: port 1 of panel is already used on line 4",
+      ),
+      (
+        "old",
+        "cord old strip=R1-A outlet=1 length=1m",
+        "line 4: outlet 1 of R1-A is already used on line 3",
+      ),
+    )
+    record = """
+      mounted panel rack=R1 at=4
+      mounted {device} rack=R1 at=1
+      cord {device} strip=R1-A outlet=1 length=1m
+      {lines}
+      """
+    write_file("built", record)
+    expect run_command("--keep built --reuse --save built", input: one_rack)
+      == CommandResult { exit_code: 2, stderr: "rack-layout: built {message}\n" }
+    expect read_file("built") == record
+  })
+}
