@@ -22,6 +22,15 @@ pub fn keep(room: Room, record: Str) -> Refit {
       }
   }
 
+  // No cord or cable is listed twice, so none can both stay and go, or count as two spares.
+  claim if succeeds {
+    any records.read_record(_) returned listed {
+      every at, line in listed {
+        every earlier in 0..at { not share_socket(listed[earlier].entry, line.entry) }
+      }
+    }
+  }
+
   lines = records.read_record(record)
   var keeper = Keeper(room, lines), taken_out = List<Entry>()
   for line in lines {
@@ -37,6 +46,14 @@ pub fn keep(room: Room, record: Str) -> Refit {
   })
 
   Refit { room: Room { ..room, devices, kept_cables: keeper.cables }, taken_out }
+}
+
+spec fn share_socket(one: Entry, other: Entry) -> Bool {
+  match (one, other) {
+    (:cord(a), :cord(b)) => a.strip == b.strip and a.outlet == b.outlet
+    (:cable(a), :cable(b)) => a.from == b.from or a.from == b.to or a.to == b.from or a.to == b.to
+    else => false
+  }
 }
 
 type Refusal { message: Text }
