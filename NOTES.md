@@ -13,7 +13,7 @@
 10. Whatever stays is in the plan exactly as recorded, and rules 1 to 5 cover the whole room, old and new. If what stays breaks one of them by itself, that's said before any search.
 11. Keeping a record just saved for the same room succeeds with any seed, takes out nothing, puts in nothing, and saves the same record.
 12. The file that `--save` names holds the whole record of the plan, or stays as it was.
-13. Nothing that's taken out is reused twice.
+13. No recorded cord or cable is both kept and taken out, or reused twice.
 14. `--reuse` changes only the shopping list, and adds its own section. The plan, the rest of the report and the saved record are the same as without it.
 
 ## Other rules that a user would notice
@@ -39,7 +39,7 @@
 - A cable's stops run from its first device's rack to its second's. Real trays that lead anywhere else, or the other way, are a broken rule (exit 1). A single stop is malformed (exit 2).
 - A recorded `at=` that leaves a device sticking out of its rack is a broken rule (exit 1). As in a room file, one above 1,000,000 is malformed. The number of an outlet or a port has no limit, since their groups may add up to any number.
 - A line that's taken out may name racks, strips, outlets, stops and trays that the room lacks. A cable with no `type=` between two of the room's devices still needs ports that exist and match (exit 2).
-- Of several mistakes in a record, a malformed line is reported first, and otherwise the earliest.
+- Of several mistakes in a record, a malformed line is reported first, and otherwise the earliest. A line that uses an earlier line's socket is reported for that, whatever else is wrong with it.
 - The rules that what stays breaks are listed together with any other reasons why no layout is possible. A cord or a cable with several faults of its own is listed for the first.
 - A missing `--keep` file is refused, even if `--save` names it too.
 - The record is saved after the plan is printed, and not at all if printing fails, so it never gets ahead of a "Put in" list that nobody saw.

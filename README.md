@@ -112,6 +112,8 @@ file's syntax and limits.
 | `cord DEVICE` | `strip=`, `outlet=` and `length=` | `plug=`, its connector |
 | `cable DEVICE DEVICE STOP…`, with stops such as `R1 J R2` from the first device's rack to the second's, or none within a rack | `ports=` of both, such as `1,5`, and `length=` | `type=`, its connector |
 
+No two lines may use the same outlet or port, whether they would stay or go. That's bad input.
+
 A device that's still in the room keeps its place and its cords, and a cable that serves a link
 keeps its ports, route and length, in stock or not. The rest is taken out. So is a cord whose `plug=`
 isn't its device's, and a cable unless both of its ports exist and have its `type=`.
@@ -197,14 +199,12 @@ plan that passed, and only after the report has been printed.
   `--reuse`, each of those is either reused or counted, never both, and nothing else is counted.
 - No line under "Take out" is reused twice. A cord only stands in for a cord, and a cable for a
   cable, of the same length and connector.
+- No record is accepted in which two lines use the same outlet or port, so no cord or cable is
+  listed twice.
 - A record only marks things as kept, and changes nothing that the room file says.
 
-**Neither proved nor checked.** The rules on what's kept or reused take two things on trust:
-
-- That an old cord or cable has the connector that its line names, or if that names none, the one
-  that the room file now gives its sockets.
-- That the record lists each cord and cable once. A repeated line may count as a spare, so one cord
-  can be reused twice, or a cable that's still needed can be taken out.
+**Neither proved nor checked.** An old cord or cable is taken on trust to have the connector that
+its line names, or if that names none, the one that the room file now gives its sockets.
 
 **Only tested.** Apart from those rules on trays and records, the proofs start after the files have
 been read, and they stop before a plan becomes text. They don't rule out a crash.

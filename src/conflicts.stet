@@ -1,10 +1,11 @@
 // The rules that what's kept breaks by itself, which no search could mend. Kept devices that share
-// a unit, or a pair that shares a rack, are left to screening, which treats them as pinned.
+// a unit, or a pair that shares a rack, are left to screening, which treats them as pinned. A
+// record in which two things share a socket is refused before it gets here.
 import ./kept_needs
 import ./lengths
 import ./measures { length_text, weight_text }
 import ./plans { Cord }
-import ./rooms { Device, DeviceId, Feed, LinkId, Point, Room, Spot, StripId }
+import ./rooms { Device, DeviceId, Feed, LinkId, Point, Room, Spot }
 
 pub fn found_in(room: Room) -> List<Text> {
   claim if kept_needs.has_all(room) { result.is_empty() }
@@ -16,8 +17,6 @@ pub fn found_in(room: Room) -> List<Text> {
   }
 
   found
-    + shared_outlets(room)
-    + shared_ports(room)
     + overweight_racks(room)
     + overloaded_strips(room)
     + overloaded_feeds(room)
@@ -122,71 +121,6 @@ fn cable_text(room: Room, id: LinkId) -> Text {
 
 fn port_text(room: Room, end: (DeviceId, Size)) -> Text {
   "port {end.1 + 1} of {room.devices[end.0].name}"
-}
-
-// Two cords of one device in an outlet are among its surplus cords.
-fn shared_outlets(room: Room) -> List<Text> {
-  claim if kept_needs.has_separate_outlets(room) { result.is_empty() }
-
-  var holders = Map<(StripId, Size), DeviceId>(), found = List<Text>()
-  for id, device in room.devices {
-    invariant are_holders(room, holders, id)
-    invariant if kept_needs.has_separate_outlets(room) { found.is_empty() }
-
-    for cord in device.kept_cords {
-      invariant are_holders(room, holders, id + 1)
-      invariant if kept_needs.has_separate_outlets(room) { found.is_empty() }
-
-      if holders.get((cord.strip, cord.outlet)) is some(other) and other != id {
-        outlet = "outlet {cord.outlet + 1} of {room.strips[cord.strip].name}"
-        found.push("the kept cords of {room.devices[other].name} and {device.name} share {outlet}")
-      }
-
-      holders[(cord.strip, cord.outlet)] = id
-    }
-  }
-
-  found
-}
-
-// Whether each of these outlets really is held by its device, which is among the first `count`.
-spec fn are_holders(room: Room, holders: Map<(StripId, Size), DeviceId>, count: Int) -> Bool {
-  every outlet: (StripId, Size) {
-    if holders.get(outlet) is some(id) {
-      id < count
-        and id < room.devices.size
-        and kept_needs.holds_outlet(room.devices[id], outlet.0, outlet.1)
-    }
-  }
-}
-
-fn shared_ports(room: Room) -> List<Text> {
-  claim if kept_needs.has_separate_ports(room) { result.is_empty() }
-
-  var holders = Map<(DeviceId, Size), LinkId>(), found = List<Text>()
-  for id, link in room.links {
-    invariant every end: (DeviceId, Size) {
-      if holders.get(end) is some(other) {
-        other < id and kept_needs.holds_port(room, other, end.0, end.1)
-      }
-    }
-
-    invariant if kept_needs.has_separate_ports(room) { found.is_empty() }
-
-    kept = room.kept_cables.get(id) else continue
-    from = (link.from, kept.cable.from_port)
-    to = (link.to, kept.cable.to_port)
-    if (holders.get(from) else holders.get(to)) is some(other) {
-      found.push(
-        "the kept cables {cable_text(room, other)} and {cable_text(room, id)} share a port"
-      )
-    }
-
-    holders[from] = id
-    holders[to] = id
-  }
-
-  found
 }
 
 fn overweight_racks(room: Room) -> List<Text> {

@@ -74,9 +74,7 @@ test "a kept device has to be inside its rack, and where it's pinned" {
   expect if_room_changes("R2 at=1", "R1") == ["sw2 is kept at U1 of R2, but pinned to R1"]
 }
 
-test "a kept cord needs its own outlet, which fits it and is in its rack and in reach" {
-  expect if_record_changes("A1 outlet=2", "A1 outlet=1")
-    == ["the kept cords of db and sw1 share outlet 1 of A1"]
+test "a kept cord needs an outlet which fits it, and is in its rack and in reach" {
   expect if_record_changes("A1 outlet=2", each("A1 outlet=3", "A1 outlet=3 plug=C13"))
     == ["the kept cord from sw1 to outlet 3 of A1 has a C13 plug in a C19 outlet"]
   expect if_record_changes("A1 outlet=2", "A2 outlet=2")
@@ -88,7 +86,8 @@ test "a kept cord needs its own outlet, which fits it and is in its rack and in 
 test "a device can't keep more cords than supplies, or two on one feed" {
   expect if_room_changes("supplies=2", "supplies=1")
     == ["db has more kept cords than supplies: to A1 and B1"]
-  expect if_record_changes("B1 outlet=1 length=0.697m", "A1 outlet=1 length=1m")
+  wider = room_file.replace("2xC13,1xC19", "3xC13")
+  expect reasons(wider, record.replace("B1 outlet=1 length=0.697m", "A1 outlet=3 length=1m"))
     == ["db has both of its kept cords on feed A: to A1 and A1"]
 }
 
@@ -102,9 +101,7 @@ test "a pair can't be kept on one feed, unless a half has a second supply" {
 const near = "from port 1 of db to port 1 of sw1"
 const far = "from port 1 of sw2 to port 2 of db"
 
-test "a kept cable needs its own ports, and has to reach along its own route" {
-  expect if_record_changes("ports=1,2", "ports=1,1")
-    == ["the kept cables {near} and from port 1 of sw2 to port 1 of db share a port"]
+test "a kept cable has to reach along its own route" {
   expect if_record_changes("4.718m", "4.717m") == ["the kept cable {far} is 0.001 m too short"]
 }
 

@@ -32,8 +32,14 @@ pub fn keep(room: Room, record: Str) -> Refit {
   }
 
   lines = records.read_record(record)
-  var keeper = Keeper(room, lines), taken_out = List<Entry>()
-  for line in lines {
+  var keeper = Keeper(room, lines), taken_out = List<Entry>(), users = Map<Socket, Int>()
+  for at, line in lines {
+    invariant every done in 0..at { is_among(users, lines[done].entry) }
+    invariant every done in 0..at {
+      every earlier in 0..done { not share_socket(lines[earlier].entry, lines[done].entry) }
+    }
+
+    occupy_sockets(edit users, line)
     stays = keeper.add(line) catch refusal {
       fail Mistake { line: line.number, message: refusal.message }
     }
@@ -46,6 +52,37 @@ pub fn keep(room: Room, record: Str) -> Refit {
   })
 
   Refit { room: Room { ..room, devices, kept_cables: keeper.cables }, taken_out }
+}
+
+// These go by name, since a line that's taken out may use one that the room lacks.
+type Socket = outlet(strip: Text, outlet: Size) | port(End)
+
+// `users` has the number of the line that uses each socket.
+fn occupy_sockets(edit users: Map<Socket, Int>, line: Line) {
+  match line.entry {
+    :mounted(_) => {}
+    :cord(cord) => occupy(edit users, :outlet(cord.strip, cord.outlet), line.number)
+    :cable(cable) => {
+      occupy(edit users, :port(cable.from), line.number)
+      occupy(edit users, :port(cable.to), line.number)
+    }
+  }
+}
+
+fn occupy(edit users: Map<Socket, Int>, take socket: Socket, line: Int) {
+  if users.get(socket) is some(earlier) {
+    fail Mistake { line, message: "{socket_text(socket)} is already used on line {earlier}" }
+  }
+
+  users[socket] = line
+}
+
+spec fn is_among(users: Map<Socket, Int>, entry: Entry) -> Bool {
+  match entry {
+    :mounted(_) => true
+    :cord(cord) => users.has(:outlet(cord.strip, cord.outlet))
+    :cable(cable) => users.has(:port(cable.from)) and users.has(:port(cable.to))
+  }
 }
 
 spec fn share_socket(one: Entry, other: Entry) -> Bool {
@@ -217,6 +254,13 @@ fn turned_round(kept: KeptCable) -> KeptCable {
 
 fn unknown(kind: Str, name: Str) -> Refusal {
   Refusal { message: "there's no {kind} named {name}" }
+}
+
+fn socket_text(socket: Socket) -> Text {
+  match socket {
+    :outlet(strip, outlet) => "outlet {outlet + 1} of {strip}"
+    :port(end) => port_text(end)
+  }
 }
 
 fn port_text(end: End) -> Text { "port {end.port + 1} of {end.device}" }

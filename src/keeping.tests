@@ -51,11 +51,12 @@ test "what goes is listed in the record's order, and may name what the room lack
   gone = """
     cable a gone R1 door R9 ports=9,9 length=1m
     mounted gone rack=R9 at=50
-    cable a b R1 door R2 ports=5,5 length=2m
+    cable a b R1 door R2 ports=1,1 length=2m
     cord gone strip=P9 outlet=9 length=1m
 
     """
-  refit = refit_with("cable a b R1 J R2 ports=5,5 length=5m\n{gone}")
+  only_sfp = Room { ..room, links: [room.links[0]] }
+  refit = keep(only_sfp, "cable a b R1 J R2 ports=5,5 length=5m\n{gone}{mounts}")
   expect records.write(refit.taken_out) == gone and refit.room.kept_cables.keys() == [0]
 }
 
@@ -105,4 +106,36 @@ test "a line that doesn't fit the record or the room is reported with its number
 test "a cable between the room's devices needs real ports, even if it serves no link" {
   record = "{mounts}\ncable a b ports={each("6,1", "1,5")} length=1m"
   expect keep(Room { ..room, links: [] }, record) fails Mistake { line: 3, .. }
+}
+
+// Of each kind, the first would stay, and the others go. `P` is a device here as well as a strip.
+const socket_users: List<(Text, List<Text>)> = [
+  ("cord a strip=P outlet=1 length=1m", ["outlet 1 of P"]),
+  ("cord a strip=P outlet=1 length=2m plug=C19", ["outlet 1 of P"]),
+  ("cord P strip=P outlet=2 length=1m", ["outlet 2 of P"]),
+  ("cord P strip=Q outlet=1 length=1m", ["outlet 1 of Q"]),
+  ("cable a b ports=1,2 length=1m", ["port 1 of a", "port 2 of b"]),
+  ("cable b a ports=2,9 length=1m type=sas", ["port 2 of b", "port 9 of a"]),
+  ("cable P a ports=1,1 length=1m", ["port 1 of P", "port 1 of a"]),
+  ("cable b P ports=1,2 length=1m", ["port 1 of b", "port 2 of P"]),
+]
+
+test "two lines are refused exactly if they share a socket, whether they would stay or go" {
+  (first, taken) = each(socket_users)
+  (second, wanted) = each(socket_users)
+  lines = "{first}\nmounted P rack=R1 at=1\n{second}"
+  if wanted.first_where(socket => taken.has(socket)) is some(socket) {
+    expect refit_with(lines) fails mistake
+      and mistake == Mistake { line: 3, message: "{socket} is already used on line 1" }
+  } else {
+    _ = refit_with(lines)
+  }
+}
+
+test "a shared socket takes its turn among the other mistakes" {
+  cord = "cord a strip=P outlet=1 length=1m"
+  wrong = "cord a strip=Q outlet=1 length=1m"
+  expect refit_with("{cord}\n{cord}\n{wrong}") fails Mistake { line: 2, .. }
+  expect refit_with("{cord}\n{wrong}\n{cord}") fails Mistake { line: 2, .. }
+  expect refit_with("{cord}\n{cord}\ncord") fails Mistake { line: 3, .. }
 }

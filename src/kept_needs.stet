@@ -9,8 +9,6 @@ import ./safety { is_safe }
 pub spec fn has_all(room: Room) -> Bool {
   every device in room.devices { device_can_stay(room, device) }
     and every id in 0..room.links.size { cable_can_stay(room, id) }
-    and has_separate_outlets(room)
-    and has_separate_ports(room)
     and racks_bear_it(room)
     and strips_carry_it(room)
     and feed_carries_it(room, :a)
@@ -30,8 +28,6 @@ pub proof fn a_safe_plan_needs_all(room: Room, plan: Plan) {
     a_cable_can_stay(room, plan, id)
   }
 
-  separate_outlets_are_needed(room, plan)
-  separate_ports_are_needed(room, plan)
   strong_racks_are_needed(room, plan)
   strong_strips_are_needed(room, plan)
   a_strong_feed_is_needed(room, plan, :a)
@@ -98,47 +94,6 @@ proof fn a_cable_can_stay(room: Room, plan: Plan, id: LinkId) {
 
   spec along_trays = plan.cables[id].route.sum(tray => room.trays[tray].length)
   promises.no_cable_is_overmeasured(room, plan, id, along_trays)
-}
-
-pub spec fn holds_outlet(device: Device, strip: Int, outlet: Int) -> Bool {
-  any cord in device.kept_cords { cord.strip == strip and cord.outlet == outlet }
-}
-
-pub spec fn has_separate_outlets(room: Room) -> Bool {
-  every id, device in room.devices {
-    every cord in device.kept_cords {
-      every other in 0..id {
-        not holds_outlet(room.devices[other], cord.strip, cord.outlet)
-      }
-    }
-  }
-}
-
-proof fn separate_outlets_are_needed(room: Room, plan: Plan) {
-  require is_safe(room, plan)
-  claim has_separate_outlets(room)
-}
-
-pub spec fn holds_port(room: Room, id: Int, device: Int, port: Int) -> Bool {
-  kept = room.kept_cables.get(id) else return false
-  (room.links[id].from == device and kept.cable.from_port == port)
-    or (room.links[id].to == device and kept.cable.to_port == port)
-}
-
-pub spec fn has_separate_ports(room: Room) -> Bool {
-  every id, link in room.links {
-    if room.kept_cables.get(id) is some(kept) {
-      every other in 0..id {
-        not holds_port(room, other, link.from, kept.cable.from_port)
-          and not holds_port(room, other, link.to, kept.cable.to_port)
-      }
-    }
-  }
-}
-
-proof fn separate_ports_are_needed(room: Room, plan: Plan) {
-  require is_safe(room, plan)
-  claim has_separate_ports(room)
 }
 
 pub spec fn racks_bear_it(room: Room) -> Bool {

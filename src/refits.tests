@@ -9,6 +9,7 @@ import ./read_back
 import ./records
 import ./report
 import ./rooms { Device, Pair, Pin, Room }
+import ./statements { Mistake }
 
 type Words = List<Text>
 
@@ -373,7 +374,27 @@ fn misrecord(edit rng: Rng, room: Room, edit words: Words) {
   }
 }
 
-// Returns whether it's called impossible. The planner panics if a plan fails the safety check.
+fn sockets_of(words: Words) -> List<Text> {
+  match words[0] {
+    "cord" => ["outlet {setting(words, "outlet")} of {setting(words, "strip")}"]
+    "cable" => ends(words).map(((name, port)) => "port {port} of {name}")
+    else => []
+  }
+}
+
+// The refusal of the first line that uses an earlier one's socket.
+fn first_clash(record: [Words]) -> Mistake? {
+  for at, words in record {
+    for socket in sockets_of(words) {
+      earlier = record[..at].find_where(other => sockets_of(other).has(socket)) else continue
+      return Mistake { line: at + 1, message: "{socket} is already used on line {earlier + 1}" }
+    }
+  }
+
+  none
+}
+
+// Returns whether it's refused. The planner panics if a plan fails the safety check.
 fn is_refused_when_disturbed(seed: Int) -> Bool {
   var rng = random.new(seed), room = random_room(seed)
   saved = first_record(room) else return false
@@ -385,6 +406,11 @@ fn is_refused_when_disturbed(seed: Int) -> Bool {
     tighten(edit rng, edit room)
   } else {
     misrecord(edit rng, room, edit record[at])
+  }
+
+  if first_clash(record) is some(clash) {
+    expect keeping.keep(room, text_of(record)) fails mistake and mistake == clash
+    return true
   }
 
   outcome = plan_again(room, record, seed) catch NoPlan.impossible(_) { return true }

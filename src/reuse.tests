@@ -5,7 +5,7 @@ import ./samples { room_with }
 const room = room_with("""
   rack R height=4U rise=0m
   strip P rack=R feed=A capacity=900W outlets=2xC13,1xC19
-  device panel height=1U weight=1kg power=0W ports=2xrj45,1xsfp,1xC13
+  device panel height=1U weight=1kg power=0W ports=2xrj45,1xsfp,1xC13,1xrj45
   device new height=1U weight=9kg power=9W supplies=1 ports=1xrj45,1xsfp
   link new panel type=rj45
   link new panel type=sfp
@@ -25,7 +25,7 @@ test "each takes the first of its length, and only the rest is bought" {
   found = reusing("""
     cable old panel ports=1,1 length=2.001m
     cable panel older R R9 ports=2,7 length=2m
-    cable old panel ports=2,1 length=2m
+    cable old panel ports=2,5 length=2m
     cord old strip=P outlet=1 length=1.999m
     cord older strip=P outlet=2 length=2m
     """)
@@ -53,7 +53,7 @@ test "nothing is reused if the room has no socket left to tell its connector" {
     "cord old strip=P9 outlet=1 length=2m",
     "cord old strip=P outlet=4 length=2m",
     "cable old older ports=1,1 length=2m",
-    "cable old panel ports=1,5 length=2m",
+    "cable old panel ports=1,6 length=2m",
   )
   expect reusing(line) == reusing("")
   expect reusing(line).to_buy.values() == [1, 1, 1]

@@ -148,13 +148,18 @@ test "whatever is kept has to be in the plan as it's recorded" {
     ("strip=B1 outlet=1", "strip=B1 outlet=2"),
     ("strip=B2", "strip=A2"),
     ("outlet=2 length=1m", "outlet=2 length=2m"),
-    ("mounted sw1", "cord db strip=B1 outlet=1 length=1m\nmounted sw1"),
     ("ports=1,1", "ports=1,2"),
     ("length=2m", "length=3m"),
     ("R2 J R1", "R2 J R2 J R1"),
     ("R2 J R1", "R1 J R2"),
   )
   expect not is_safe(with_kept(room, good_record.replace(planned, recorded)), good)
+}
+
+test "one cord of the plan can't stand for two that are kept" {
+  var doubled = with_kept(room, good_record)
+  doubled.devices[0].kept_cords.push(cord(1, 0))
+  expect not is_safe(doubled, good)
 }
 
 test "only what's kept may be out of stock" {
