@@ -172,7 +172,7 @@ plan that passed, and only after the report has been printed.
 - Every supply has one cord, to a strip in the device's own rack, and every dual-supply device is
   wired to both feeds.
 - Every kept device is in its place, every kept cord has its outlet and length, and every kept cable
-  its ports, route and length. Working out from the record what's kept is only tested.
+  its ports, route and length. That all which should be kept is kept is only tested.
 - Every cord and cable is a stock length unless it's kept. It goes into sockets that exist and match
   its device's `plug=` or its link's `type=`.
 - No feed or strip is overloaded, however devices share their load or fall back, as long as none
@@ -198,7 +198,9 @@ plan that passed, and only after the report has been printed.
 - The counts for the shopping list are exactly those of the plan's new cords and cables. With
   `--reuse`, each of those is either reused or counted, never both, and nothing else is counted.
 - No line under "Take out" is reused twice. A cord only stands in for a cord, and a cable for a
-  cable, of the same length and connector.
+  cable, of the same length and connector. That's the connector that its line names, if it names one.
+- A cord or a cable is only kept for a line of the record that has its sockets. If that line names a
+  connector, it's the device's `plug=` or the link's `type=`, so the old one plugs in.
 - No record is accepted in which two lines use the same outlet or port, so no cord or cable is
   listed twice.
 - A record only marks things as kept, and changes nothing that the room file says.

@@ -31,9 +31,25 @@ pub fn keep(room: Room, record: Str) -> Refit {
     }
   }
 
+  // Whatever is kept is on a line of the record, and that names no connector but the one it needs.
+  claim if succeeds {
+    any records.read_record(_) returned listed {
+      every device in result.room.devices {
+        every cord in device.kept_cords { has_cord(room, listed, device, cord) }
+      } and every id, kept in result.room.kept_cables { has_cable(room, listed, id, kept.cable) }
+    }
+  }
+
   lines = records.read_record(record)
   var keeper = Keeper(room, lines), taken_out = List<Entry>(), users = Map<Socket, Int>()
   for at, line in lines {
+    invariant identical(keeper.room, room)
+    invariant keeper.cords.size == room.devices.size
+    invariant every id, cords in keeper.cords {
+      every cord in cords { has_cord(room, lines, room.devices[id], cord) }
+    }
+
+    invariant every id, kept in keeper.cables { has_cable(room, lines, id, kept.cable) }
     invariant every done in 0..at { is_among(users, lines[done].entry) }
     invariant every done in 0..at {
       every earlier in 0..done { not share_socket(lines[earlier].entry, lines[done].entry) }
@@ -93,6 +109,36 @@ spec fn share_socket(one: Entry, other: Entry) -> Bool {
   }
 }
 
+spec fn has_cord(room: Room, lines: [Line], device: Device, cord: Cord) -> Bool {
+  any line in lines { is_cord(room, line.entry, device, cord) }
+}
+
+spec fn is_cord(room: Room, entry: Entry, device: Device, cord: Cord) -> Bool {
+  :cord(listed) = entry else return false
+  listed.device == device.name
+    and room.strips.get(cord.strip)?.name == listed.strip
+    and listed.outlet == cord.outlet
+    and (listed.plug is none or listed.plug == device.plug)
+}
+
+spec fn has_cable(room: Room, lines: [Line], id: LinkId, cable: Cable) -> Bool {
+  any line in lines { is_cable(room, line.entry, id, cable) }
+}
+
+spec fn is_cable(room: Room, entry: Entry, id: LinkId, cable: Cable) -> Bool {
+  :cable(listed) = entry else return false
+  link = room.links.get(id) else return false
+  (listed.connector is none or listed.connector == link.connector)
+    and ((is_end(room, listed.from, link.from, cable.from_port)
+        and is_end(room, listed.to, link.to, cable.to_port))
+      or (is_end(room, listed.to, link.from, cable.from_port)
+        and is_end(room, listed.from, link.to, cable.to_port)))
+}
+
+spec fn is_end(room: Room, end: End, id: DeviceId, port: Size) -> Bool {
+  room.devices.get(id)?.name == end.device and end.port == port
+}
+
 type Refusal { message: Text }
 
 type Keeper {
@@ -110,6 +156,13 @@ type Keeper {
   cords: List<List<Cord>>,
   cables: Map<LinkId, KeptCable> = Map(),
 }
+  claim every name, id in @devices { @room.devices.get(id)?.name == name }
+  claim every name, id in @strips { @room.strips.get(id)?.name == name }
+  claim every key, ids in @unserved {
+    every id in ids {
+      @room.links.get(id) is some(link) and undirected(link) == key
+    }
+  }
 
 fn Keeper.new(room: Room, lines: [Line]) -> Keeper {
   var keeper = Keeper {
@@ -180,6 +233,10 @@ fn Keeper.add_cord(edit self, cord: CordEntry) -> Bool {
 }
 
 fn Keeper.add_cable(edit self, cable: CableEntry) -> Bool {
+  claim every id, kept in @cables {
+    (old @cables).get(id) == kept or is_cable(@room, :cable(cable), id, kept.cable)
+  }
+
   ends = (@mounted_device(cable.from.device), @mounted_device(cable.to.device))
   (some(from), some(to)) = ends else return false
   if cable.connector is some(named) {
