@@ -72,6 +72,16 @@ test "the record never replaces the room file" with scenarios {
   })
 }
 
+test "the record never replaces a room file that's piped in, or another room's" with scenarios {
+  with_tool(() => {
+    write_file("my.room", each(stocked_racks, two_racks))
+    before = read_file("my.room")
+    expect run_command("--save my.room", input: stocked_racks)
+      == CommandResult { exit_code: 2, stderr: "rack-layout: my.room isn't a record\n" }
+    expect read_file("my.room") == before
+  })
+}
+
 // The report, from its table of cables on.
 fn ending(run: CommandResult) -> Text {
   expect run.exit_code == 0 and run.stderr == ""

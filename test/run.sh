@@ -51,6 +51,11 @@ expect_exit 0 "$PROGRAM" small.room --keep built --save built
 expect_text built 'mounted db rack=R at=1'
 expect_text built 'mounted panel rack=R at=3'
 
+cp small.room my.room
+expect_exit 2 "$PROGRAM" --save my.room < my.room
+expect_text err "my.room isn't a record"
+cmp small.room my.room
+
 for unwritable in missing/built small.room/built .; do
   expect_exit 3 "$PROGRAM" small.room --save "$unwritable"
   expect_text err "the record wasn't saved"
