@@ -27,6 +27,21 @@ Options is cli.Cli { file as "FILE", keep as "--keep FILE", save as "--save FILE
 
 const command = "rack-layout"
 
+// Saving to one of these adds to the program's own output, even if that goes to a file.
+const own_outputs: List<Text> = ["/dev/stdout", "/dev/stderr", "/dev/fd/1", "/dev/fd/2"]
+
+// No file is saved over unless what it last held was read as a record, and none is changed
+// otherwise.
+claim never uses files except [files.read, io.save]
+
+claim before io.save(path, _, _) {
+  own_outputs.has(path.display())
+    or (last io.stat(looked_at) returned found and looked_at == path and found?.kind != :file)
+    or (last io.read_text(from, _) returned held
+      and from == path
+      and last records.read_record(held) returned _)
+}
+
 fn main() -> u8 {
   // Success means that the output is the whole report of a checked plan for the room that was read.
   // Only --help succeeds without a room, and only a record's kept things are added to it.
