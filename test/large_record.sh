@@ -22,5 +22,5 @@ test "$(sed -n '/^Take out/,$p' plan | grep -c '^None\.$')" -eq 3
 # y is replaced, and every one of its cables goes in again.
 sed 's/ y / z /' room > changed
 "$PROGRAM" changed --keep built --reuse > plan
-test "$(awk '$6 == "->" && $4 == $10' plan | wc -l)" -eq 1010000
+test "$(awk '$7 == "->" && $4 == $11' plan | wc -l)" -eq 1010000
 test "$(tail -n 1 plan)" = None.
