@@ -12,7 +12,7 @@
 9. A room within the limits that README.md lists never stops with an overflow.
 10. Whatever stays is in the plan exactly as recorded, and rules 1 to 5 cover the whole room, old and new. If what stays breaks one of them by itself, that's said before any search.
 11. Keeping a record just saved for the same room succeeds with any seed, takes out nothing, puts in nothing, and saves the same record.
-12. The file that `--save` names holds the whole record of the plan, or stays as it was.
+12. The file that `--save` names holds the whole record of the plan, or stays as it was. It's never replaced unless it's empty or a record.
 13. No recorded cord or cable is both kept and taken out, or reused twice.
 14. `--reuse` changes only the shopping list, and adds its own section. The plan, the rest of the report and the saved record are the same as without it.
 
@@ -43,5 +43,8 @@
 - The rules that what stays breaks are listed together with any other reasons why no layout is possible. A cord or a cable with several faults of its own is listed for the first.
 - A missing `--keep` file is refused, even if `--save` names it too.
 - The record is saved after the plan is printed, and not at all if printing fails, so it never gets ahead of a "Put in" list that nobody saw.
-- `--save` refuses (exit 2) to replace the room file that the command line names.
+- `--save` refuses (exit 2) to replace the room file that the command line names, and says that in place of "isn't a record". Mistakes in the room file and in the `--keep` record also come first.
+- A file that can't be read, or isn't UTF-8, "isn't a record". One of only comments is a record, and so is one that `--keep` would refuse for anything but a malformed line.
+- The file is looked at again just before it's saved. If it's no longer a record, it's left alone (exit 3).
+- `--save /dev/stdout` and `/dev/stderr` add the record to that output, whatever it holds.
 - `--reuse` without `--keep` is refused before any file is read.

@@ -127,6 +127,10 @@ won't fit.
 Nothing that's kept is moved to make room. If it breaks a rule, no layout is possible, and the
 reasons say what's at fault. To have something planned afresh, delete its lines from the record.
 
+`--save` only replaces a file that's empty or reads as a record with no malformed line. Any other is
+bad input, and is left alone. **It does replace any record, with or without `--keep`,** so leaving
+that off, or naming another room's record, loses the record of what's installed.
+
 ### Reusing what's taken out
 
 Add `--reuse` to the last command above, and the tape drive's cord isn't bought again:
@@ -162,7 +166,9 @@ isn't reused.
 (src/safety.stet) then goes over it, and the program stops if it fails. It's proved that a run that
 plans a room and exits with 0 has read the whole room file, and has printed the whole report of a
 plan that passed and nothing else. It's also proved that the only thing saved is the record of a
-plan that passed, and only after the report has been printed.
+plan that passed, and only after the report has been printed. And it's proved that a file is only
+saved over if it read as a record when it was last looked at. That's done again just before saving,
+but another program could still write to it in between.
 
 **Proved of every plan that passes,** for old and new things alike (src/promises.stet):
 

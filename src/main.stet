@@ -101,6 +101,11 @@ fn main() -> u8 {
     taken_out = refit.taken_out
   }
 
+  // A path that can't be looked at is reported when it's time to save.
+  if options.save is some(file) and not (may_save_to(file.path()) catch _ { true }) {
+    return complain(2, "{file.setting()} isn't a record")
+  }
+
   plan = planner.plan_room(room, options.seed, options.effort) catch why {
     return complain(1, no_plan_text(why))
   }
@@ -111,7 +116,14 @@ fn main() -> u8 {
 
   // This comes last, or the record could get ahead of a plan that nobody saw.
   if options.save is some(file) {
-    io.save(file.path(), records.record_of(room, plan)) catch e {
+    {
+      // Something else may have been put there during a long search.
+      if not may_save_to(file.path()) {
+        return complain(3, "the record wasn't saved: {file.setting()} isn't a record")
+      }
+
+      io.save(file.path(), records.record_of(room, plan))
+    } catch e {
       return complain(3, "the record wasn't saved: {e}")
     }
   }
@@ -125,6 +137,14 @@ fn would_replace_room(options: Options) -> Bool {
 
   // A path that can't be looked at is reported when it's read or written.
   io.is_same_file(room, record) catch _ { false }
+}
+
+// Whether saving would lose nothing but a record. What isn't a plain file is left to `io.save`,
+// which refuses a folder or a named pipe. Reading a pipe could wait forever.
+fn may_save_to(path: Path) -> Bool {
+  if own_outputs.has(path.display()) or io.stat(path)?.kind != :file { return true }
+  _ = records.read_record(io.read_text(path)) catch _ { return false }
+  true
 }
 
 fn mistake_text(mistake: Mistake) -> Text {

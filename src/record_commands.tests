@@ -1,5 +1,5 @@
 // Runs the real main with --save and --keep, on a simulated machine.
-import server/scenarios { CommandResult, read_file, run_command, write_file }
+import server/scenarios { CommandResult, read_file, read_file_bytes, run_command, write_file }
 import ./main
 
 fn with_tool(scene: fn()) { scenarios.run(main.main, autostart: false, scene) }
@@ -79,6 +79,39 @@ test "the record never replaces a room file that's piped in, or another room's" 
     expect run_command("--save my.room", input: stocked_racks)
       == CommandResult { exit_code: 2, stderr: "rack-layout: my.room isn't a record\n" }
     expect read_file("my.room") == before
+  })
+}
+
+test "a file with one bad line or byte isn't a record, even if there'd be no plan" with scenarios {
+  with_tool(() => {
+    contents = concat([first_record, each("cord db".bytes, "#\r#".bytes, ['#', 0xff])])
+    write_file("built", contents)
+    write_file("other", first_record)
+    expect run_command(
+      "--save built {each("", "--keep other")}",
+      input: each(stocked_racks, two_racks),
+    ) == CommandResult { exit_code: 2, stderr: "rack-layout: built isn't a record\n" }
+    expect read_file_bytes("built") == contents
+  })
+}
+
+test "any record is replaced, even one that couldn't be kept" with scenarios {
+  with_tool(() => {
+    write_file(
+      "built",
+      each("", "# none\r\n", "cord x strip=P outlet=1 length=1m", "{first_record}{first_record}"),
+    )
+    expect run_command("--save built", input: stocked_racks).exit_code == 0
+    expect read_file("built") == first_record
+  })
+}
+
+test "a malformed record that's both kept and saved is refused for its line" with scenarios {
+  with_tool(() => {
+    expect run_keeping("mounted", stocked_racks) == CommandResult {
+      exit_code: 2,
+      stderr: "rack-layout: built line 1: mounted takes one name\n",
+    }
   })
 }
 

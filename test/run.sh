@@ -56,7 +56,37 @@ expect_exit 2 "$PROGRAM" --save my.room < my.room
 expect_text err "my.room isn't a record"
 cmp small.room my.room
 
-for unwritable in missing/built small.room/built .; do
+ln -s my.room link
+expect_exit 2 "$PROGRAM" --save link < my.room
+expect_exit 2 "$PROGRAM" --save /dev/stdin < my.room
+cmp small.room my.room
+
+# The file is looked at again after the plan is printed. This plan's 5 MB are too much for a pipe, so
+# the program is still waiting to print the rest when a room file takes the record's place.
+{
+  cat small.room
+  printf 'rack S height=2U rise=0m\nstock f 2m\n'
+  ports=10000xf
+  for _ in 1 2 3 4 5 6 7 8 9 10; do
+    ports=$ports,10000xf
+    echo 'link x y type=f count=10000'
+  done
+  printf "device %s height=1U weight=1kg power=0W ports=$ports rack=S\n" x y
+} > long.room
+cp built late
+{ "$PROGRAM" long.room --save late 2> err || echo $? > code; } |
+  { read -r _; cp my.room late; cat > /dev/null; }
+expect_text code 3
+expect_text err "the record wasn't saved: late isn't a record"
+cmp my.room late
+
+expect_exit 0 "$PROGRAM" small.room --save /dev/null
+expect_exit 0 "$PROGRAM" small.room --save /dev/stdout
+expect_text out 'Shopping list'
+expect_text out 'mounted db rack=R'
+
+mkfifo pipe
+for unwritable in missing/built small.room/built . pipe; do
   expect_exit 3 "$PROGRAM" small.room --save "$unwritable"
   expect_text err "the record wasn't saved"
 done
