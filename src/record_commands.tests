@@ -331,3 +331,12 @@ test "a record that's wrong or can't be read exits with 2" with scenarios {
     expect run_command("--keep built", input: one_rack()).exit_code == 2
   })
 }
+
+test "a second --keep is refused, and doesn't drop the first" with scenarios {
+  with_tool(() => {
+    write_file("one", "mounted db rack=R1 at=1\n")
+    write_file("two", "mounted panel rack=R2 at=1\n")
+    expect run_command("--keep one --keep two", input: stocked_racks)
+      == CommandResult { exit_code: 2, stderr: "rack-layout: --keep is given twice\n" }
+  })
+}
