@@ -340,3 +340,29 @@ test "a second --keep is refused, and doesn't drop the first" with scenarios {
       == CommandResult { exit_code: 2, stderr: "rack-layout: --keep is given twice\n" }
   })
 }
+
+test "every record that's named is used, or else no file is touched" with scenarios {
+  with_tool(() => {
+    words = List.filled_by(3, _ => {
+      each("--keep one", "--keep=missing", "--save one", "--save=two", "--seed 2")
+    })
+
+    repeated =
+      ["--keep", "--save"].first_where(name => words.count(word => word.starts_with(name)) > 1)
+    old_record = "mounted db rack=R1 at=1\n"
+    write_file("one", old_record)
+    if repeated is some(name) {
+      // A missing room file would be reported if it had been read.
+      expect run_command("{words.join(" ")} {each("", "missing.room")}", input: stocked_racks)
+        == CommandResult { exit_code: 2, stderr: "rack-layout: {name} is given twice\n" }
+      expect read_file("one") == old_record and read_file("two") is none
+    } else {
+      run = run_command(words.join(" "), input: stocked_racks)
+      is_refused = words.has("--keep=missing")
+      expect run.exit_code == if is_refused { 2 } else { 0 }
+      expect run.stdout.contains("Take out") == words.has("--keep one")
+      expect (read_file("one") != old_record) == (words.has("--save one") and not is_refused)
+      expect (read_file("two") is not none) == (words.has("--save=two") and not is_refused)
+    }
+  })
+}
