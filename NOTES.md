@@ -47,4 +47,4 @@
 - A file that can't be read, or isn't UTF-8, "isn't a record". One of only comments is a record, and so is one that `--keep` would refuse for anything but a malformed line.
 - The file is looked at again just before it's saved. If it's no longer a record, it's left alone (exit 3).
 - `--save /dev/stdout` and `/dev/stderr` add the record to that output, whatever it holds.
-- `--reuse` without `--keep` is refused before any file is read.
+- `--reuse` without `--keep` is refused before any file is read, and so is a second `--keep` or `--save`, even of the same file. Of a repeated `--seed` or `--effort`, the last is used.

@@ -70,7 +70,8 @@ the height to its outlet. Slack is added to the whole path.
 ## Changing a room that's built
 
 `--save FILE` writes a record of the whole plan, and `--keep FILE` plans around what a record says
-is installed. Here the office is saved, loses its tape drive, gains a server and is planned again:
+is installed. Each may only be given once, so join a record that's in several files. Here the office
+is saved, loses its tape drive, gains a server and is planned again:
 
     tmp/main examples/office.room --save built
     grep -v tape examples/office.room > changed.room

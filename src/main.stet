@@ -85,6 +85,10 @@ fn main() -> u8 {
   }
 
   options = cli.read<Options>(command) catch e { return cli.report(e) }
+  for option in ["--keep", "--save"] {
+    if times_given(option) > 1 { return complain(2, "{option} is given twice") }
+  }
+
   if options.reuse and options.keep is none { return complain(2, "--reuse needs --keep") }
   if would_replace_room(options) { return complain(2, "--save names the room file") }
   bytes = io.reader_or_stdin(options.file?.path()).read_all() catch e { return complain(2, "{e}") }
@@ -129,6 +133,14 @@ fn main() -> u8 {
   }
 
   0
+}
+
+// `cli.read` uses an option's last value. Its `reject_repeats` would refuse a second --seed too,
+// and the help would say of a List that it can be repeated. A value never looks like an option.
+fn times_given(option: Str) -> Int {
+  words = Env.args()
+  end = words.find_where(word => word == "--") else words.size
+  words[..end].count(word => word.cut('=').0 == option)
 }
 
 fn would_replace_room(options: Options) -> Bool {

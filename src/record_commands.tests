@@ -366,3 +366,12 @@ test "every record that's named is used, or else no file is touched" with scenar
     }
   })
 }
+
+test "a file whose name looks like an option isn't a second use of it" with scenarios {
+  with_tool(() => {
+    write_file("--save", stocked_racks)
+    expect run_command("--save=--keep -- --save").exit_code == 0
+    expect run_command("--keep=--keep --save=--keep -- --save").exit_code == 0
+    expect read_file("--keep") == first_record
+  })
+}
