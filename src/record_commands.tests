@@ -314,6 +314,15 @@ test "what stays may break a rule, which exits with 1" with scenarios {
   })
 }
 
+test "a kept cord's weak strip is blamed, and not a rack that has a stronger one" with scenarios {
+  with_tool(() => {
+    weak = stocked_racks.replace("feed=B capacity=1000W", "feed=B capacity=300W")
+    spare = "strip R1-B2 rack=R1 feed=B capacity=1500W outlets=1xC13"
+    expect run_keeping(first_record, "{weak}\n{spare}")
+      == impossible("strip R1-B gives 300 W, but 650 W is kept on it")
+  })
+}
+
 test "a record that's wrong or can't be read exits with 2" with scenarios {
   with_tool(() => {
     expect run_command("--keep built --save built", input: one_rack())
