@@ -154,3 +154,30 @@ test "a kept device's missing cord needs an outlet and stock, and its kept one d
     "C7 has no stock lengths, so add a line such as: stock C7 1m 2m 3m",
   ]
 }
+
+test "a rack is said to need an outlet exactly if it does, whichever cords are kept" {
+  supplies = each(1, 2)
+  var lines: List<Text> = ["rack R height=1U rise=0m", "stock C13 2m"]
+  var record: List<Text> = ["mounted x rack=R at=1"], good_feeds = Set<Text>()
+  lines.push("device x {small} power=5W supplies={supplies}")
+  for feed in ["A", "B"] {
+    kept = each(none, 1, 2)
+    for number in 1..=2 {
+      (watts, connector) = each((5, "C13"), (4, "C13"), (5, "C19"))
+      name = "{feed}{number}"
+      lines.push("strip {name} rack=R feed={feed} capacity={watts}W outlets=1x{connector}")
+      if watts == 5 and connector == "C13" { good_feeds.add(feed) }
+      if kept == number { record.push("cord x strip={name} outlet=1 length=2m") }
+    }
+  }
+
+  room = with_kept(room_with(lines.join("\n")), record.join("\n"))
+  is_blamed = obstacles(room).any(reason => reason.contains("needs a C13 outlet"))
+  cords_are_wrong = not conflicts.of_device(room, 0).is_empty()
+  expect is_blamed == (good_feeds.size < supplies and not cords_are_wrong)
+
+  // The search is never left with a device that it can't plug in.
+  expect is_blamed
+    or not conflicts.found_in(room).is_empty()
+    or not hookups(room, room.devices[0], 0).is_empty()
+}
