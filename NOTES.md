@@ -41,6 +41,7 @@
 - A line that's taken out may name racks, strips, outlets, stops and trays that the room lacks. A cable with no `type=` between two of the room's devices still needs ports that exist and match (exit 2).
 - Of several mistakes in a record, a malformed line is reported first, and otherwise the earliest. A line that uses an earlier line's socket is reported for that, whatever else is wrong with it.
 - The rules that what stays breaks are listed together with any other reasons why no layout is possible. A cord or a cable with several faults of its own is listed for the first.
+- A kept device's rack is only said to need an outlet if it has none for the device, whichever strips its cords are on. If a kept cord's strip is too weak and the rack has no other, both reasons are given.
 - A missing `--keep` file is refused, even if `--save` names it too.
 - The record is saved after the plan is printed, and not at all if printing fails, so it never gets ahead of a "Put in" list that nobody saw.
 - `--save` refuses (exit 2) to replace the room file that the command line names, and says that in place of "isn't a record". Mistakes in the room file and in the `--keep` record also come first.

@@ -57,8 +57,10 @@ fn if_record_changes(from: Str, to: Str) -> List<Text> {
 test "what's kept may meet every limit exactly" { expect reasons(room_file, record) == [] }
 
 test "a watt or a gram too many names the strip, feed or rack" {
-  expect if_room_changes("capacity=500W", "capacity=499W")
-    .has("strip B1 gives 499 W, but 500 W is kept on it")
+  expect if_room_changes("capacity=500W", "capacity=499W") == [
+    "strip B1 gives 499 W, but 500 W is kept on it",
+    "db is kept in R1, which needs a C13 outlet for 500 W on each feed",
+  ]
   expect if_room_changes("600W feed=A", "599W feed=A")
     == ["strip A1 gives 599 W, but 600 W is kept on it"]
   expect if_room_changes("600W\nfeed B capacity=600W", "900W\nfeed B capacity=599W")

@@ -80,7 +80,11 @@ fn homeless_devices(room: Room) -> List<Text> {
   for id, device in room.devices {
     // If its kept place or cords are at fault, its rack shouldn't get the blame.
     if not conflicts.of_device(room, id).is_empty() { continue }
-    if room.rack_ids().all(rack => hookups(room, device, rack).is_empty()) {
+
+    // Nor should it if a kept cord ties the device to a weak strip, which is a conflict too. Ports
+    // play no part here, and there may be millions to copy.
+    unplugged = Device { ..device, kept_cords: [], ports: [] }
+    if room.rack_ids().all(rack => hookups(room, unplugged, rack).is_empty()) {
       found.push("{device.name} {why_homeless(room, device)}")
     }
   }
