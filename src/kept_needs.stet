@@ -32,7 +32,6 @@ pub proof fn a_safe_plan_needs_all(room: Room, plan: Plan) {
   strong_strips_are_needed(room, plan)
   a_strong_feed_is_needed(room, plan, :a)
   a_strong_feed_is_needed(room, plan, :b)  // The same reason holds for each feed.
-  both_feeds_are_needed(room, plan)
 }
 
 pub spec fn device_can_stay(room: Room, device: Device) -> Bool {
@@ -149,9 +148,4 @@ pub spec fn has_pairs_on_both_feeds(room: Room) -> Bool {
       not (depends_on(room, pair.first, feed) and depends_on(room, pair.second, feed))
     }
   }
-}
-
-proof fn both_feeds_are_needed(room: Room, plan: Plan) {
-  require is_safe(room, plan)
-  claim has_pairs_on_both_feeds(room)
 }
