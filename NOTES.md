@@ -35,7 +35,7 @@
 - An unknown setting is refused, so a misspelled limit can't be ignored.
 - Lines end with LF or CR LF. Any other line break inside a line is refused, so a comment can't hide the statement after it.
 - A recorded device that's still in the room stays, with all of its cords but those whose `plug=` isn't its own. So a cord too many, a second one to a feed, or one whose outlet no longer fits is a broken rule (exit 1), and isn't taken out.
-- Each recorded cable, in the record's order, serves the first unserved link between its devices, either way round, that has its ports' connector. If it names another, it serves none. It's then printed and saved in the link's direction. One that's taken out is listed in the record's direction.
+- Each recorded cable, in the record's order, serves the first unserved link between its devices, either way round, that has its ports' connector. It's then printed and saved in the link's direction. One that's taken out is listed in the record's direction.
 - A cable's stops run from its first device's rack to its second's. Real trays that lead anywhere else, or the other way, are a broken rule (exit 1). A single stop is malformed (exit 2).
 - A recorded `at=` that leaves a device sticking out of its rack is a broken rule (exit 1). As in a room file, one above 1,000,000 is malformed. The number of an outlet or a port has no limit, since their groups may add up to any number.
 - A line that's taken out may name racks, strips, outlets, stops and trays that the room lacks. A cable with no `type=` between two of the room's devices still needs ports that exist and match (exit 2).

@@ -116,8 +116,9 @@ file's syntax and limits.
 No two lines may use the same outlet or port, whether they would stay or go. That's bad input.
 
 A device that's still in the room keeps its place and its cords, and a cable that serves a link
-keeps its ports, route and length, in stock or not. The rest is taken out. So is a cord whose `plug=`
-isn't its device's, and a cable unless both of its ports exist and have its `type=`.
+keeps its ports, route and length, in stock or not. The rest is taken out. So is a cord whose
+`plug=` isn't its device's, and a cable with a `type=` unless both of its ports exist and have that
+connector.
 
 A saved record and "Put in" always name connectors, and "Take out" names those that the record did.
 **A line that names none is taken to have the connector that the room file now gives it,** and is
@@ -167,9 +168,9 @@ isn't reused.
 (src/safety.stet) then goes over it, and the program stops if it fails. It's proved that a run that
 plans a room and exits with 0 has read the whole room file, and has printed the whole report of a
 plan that passed and nothing else. It's also proved that the only thing saved is the record of a
-plan that passed, and only after the report has been printed. And it's proved that a file is only
-saved over if it read as a record when it was last looked at. That's done again just before saving,
-but another program could still write to it in between.
+plan that passed, and only after the report has been printed. And it's proved that a plain file
+is only replaced if it read as a record when it was last looked at. It's tested that this is done
+again just before saving, but another program could still write to it in between.
 
 **Proved of every plan that passes,** for old and new things alike (src/promises.stet):
 
@@ -179,7 +180,8 @@ but another program could still write to it in between.
 - Every supply has one cord, to a strip in the device's own rack, and every dual-supply device is
   wired to both feeds.
 - Every kept device is in its place, every kept cord has its outlet and length, and every kept cable
-  its ports, route and length. That all which should be kept is kept is only tested.
+  its ports, route and length. That these are as the record gives them is only tested, apart from
+  the sockets and connectors below.
 - Every cord and cable is a stock length unless it's kept. It goes into sockets that exist and match
   its device's `plug=` or its link's `type=`.
 - No feed or strip is overloaded, however devices share their load or fall back, as long as none
@@ -205,7 +207,7 @@ but another program could still write to it in between.
 - The counts for the shopping list are exactly those of the plan's new cords and cables. With
   `--reuse`, each of those is either reused or counted, never both, and nothing else is counted.
 - No line under "Take out" is reused twice. A cord only stands in for a cord, and a cable for a
-  cable, of the same length and connector. That's the connector that its line names, if it names one.
+  cable, of the same length and connector. If the old line names a connector, that's the one.
 - A cord or a cable is only kept for a line of the record that has its sockets. If that line names a
   connector, it's the device's `plug=` or the link's `type=`, so the old one plugs in.
 - No record is accepted in which two lines use the same outlet or port, so no cord or cable is
@@ -226,6 +228,7 @@ been read, and they stop before a plan becomes text. They don't rule out a crash
 - That `--reuse` finds every match that it should, in the right order, prints them rightly and
   changes nothing else. Its report for those same random changes is compared with a plain model's.
 - That every rule which the kept things break by themselves is found before any search.
+- That a second `--keep` or `--save` is refused.
 - That a crash or a failing disk leaves the old record or the whole new one.
 - That a value above its limit is refused, and that a room within the limits never overflows. Random
   rooms at the limits are planned, and one with a million trays and nine million cables gets its
