@@ -17,35 +17,41 @@
 14. `--reuse` changes only the shopping list, and adds its own section. The plan, the rest of the report and the saved record are the same as without it.
 
 ## Other rules that a user would notice
-- A redundant pair is a hard rule. If it can't be split across two racks, no plan is printed. If both halves are pinned to one rack, that's said before any search, once for each such `pair` line, in the order of the file.
-- A device with one supply goes dark with its feed, and the plan names it. It counts against that feed's capacity. If both halves of a pair have one supply, they go on different feeds.
-- Capacities are continuous ratings, and aren't derated. A feed or a strip may be loaded right up to the watts that the file gives.
-- Trays don't fill up, so each new cable takes the shortest route.
-- The search may miss a layout, or a better stacking, so long as it says so.
-- A rack is filled from the bottom, heaviest first, around any pinned or kept devices. That only gives way when the search finds no other way to fit and reach, and then the plan has a note. Even then, a device moves down into free units, or under a lighter one that it stands on, as far as every cable and cord allows. It never goes below a heavier one to do so.
-- So a switch isn't put at the top of its rack unless it's pinned there, or its cables need it.
+
+### The layout
+- A rack is filled from the bottom, heaviest first, around any pinned or kept devices, and switches are no exception. That only gives way when the search finds no other way to fit and reach, and then the plan has a note. Even then, a device moves down into free units, or under a lighter one that it stands on, as far as every cable and cord allows, but never below a heavier one.
 - In choosing racks, raising 10 kg by a meter counts as much as a meter of network cable.
-- Where nothing else decides, strips are loaded in proportion to their capacities.
-- A device is only plugged into strips in its own rack. Strips take no rack units, and their outlets are evenly spaced and numbered from 1 at the bottom.
-- A socket may be at any height on its device, so a path is measured to the device's far edge. The path and its slack are rounded up to a millimeter once, at the end, and the shortest stock length that covers them is bought.
-- New cables take each device's lowest ports of their connector that kept cables leave free, in the order of the file. A repeated `link` line adds cables, and a repeated `stock` line adds lengths.
-- Trays are overhead, and a route may pass over other racks without dropping into them.
+- A device with one supply counts against its feed's capacity, and the plan names it as going off with that feed.
+- Capacities are continuous ratings, and aren't derated. Where nothing else decides, strips are loaded in proportion to them.
+- Strips take no rack units, and their outlets are numbered from 1.
+- Trays are overhead and don't fill up, and a route may pass over other racks without dropping into them.
+- A path is measured to a device's far edge. The path and its slack are rounded up to a millimeter once, at the end.
+- New cables take each device's lowest ports of their connector that kept cables leave free, in the order of the file.
+
+### Reading the files
+- A repeated `link` line adds cables, and a repeated `stock` line adds lengths.
 - Lengths are exact to the millimeter and weights to the gram, and anything finer is refused.
-- The limit on a count is for one number, so several `link` lines, or several groups in `ports=` or `outlets=`, may add up to more.
+- The limit on a count is for one number, so several `link` lines, or several groups in `ports=` or `outlets=`, may add up to more. That's why the number of an outlet or a port in a record has no limit.
 - An unknown setting is refused, so a misspelled limit can't be ignored.
 - Lines end with LF or CR LF. Any other line break inside a line is refused, so a comment can't hide the statement after it.
-- A recorded device that's still in the room stays, with all of its cords but those whose `plug=` isn't its own. So a cord too many, a second one to a feed, or one whose outlet no longer fits is a broken rule (exit 1), and isn't taken out.
-- Each recorded cable, in the record's order, serves the first unserved link between its devices, either way round, that has its ports' connector. It's then printed and saved in the link's direction. One that's taken out is listed in the record's direction.
-- A cable's stops run from its first device's rack to its second's. Real trays that lead anywhere else, or the other way, are a broken rule (exit 1). A single stop is malformed (exit 2).
-- A recorded `at=` that leaves a device sticking out of its rack is a broken rule (exit 1). As in a room file, one above 1,000,000 is malformed. The number of an outlet or a port has no limit, since their groups may add up to any number.
-- A line that's taken out may name racks, strips, outlets, stops and trays that the room lacks. A cable with no `type=` between two of the room's devices still needs ports that exist and match (exit 2).
 - Of several mistakes in a record, a malformed line is reported first, and otherwise the earliest. A line that uses an earlier line's socket is reported for that, whatever else is wrong with it.
-- The rules that what stays breaks are listed together with any other reasons why no layout is possible. A cord or a cable with several faults of its own is listed for the first.
+
+### What stays and what goes
+- A recorded device that's still in the room stays, with all of its cords but those whose `plug=` isn't its own. So a cord too many, a second one to a feed, or one whose outlet no longer fits is a broken rule (exit 1), and isn't taken out.
+- A recorded `at=` that leaves a device sticking out of its rack is a broken rule (exit 1). As in a room file, one above 1,000,000 is malformed.
+- Each recorded cable, in the record's order, serves the first unserved link between its devices, either way round, that has its ports' connector. It's then printed and saved in the link's direction. One that's taken out is listed in the record's direction.
+- A kept cable whose stops follow real trays, but don't lead from its first device's rack to its second's, is a broken rule (exit 1). A single stop is malformed (exit 2).
+- A line that's taken out may name racks, strips, outlets, stops and trays that the room lacks. A cable with no `type=` between two of the room's devices still needs ports that exist and match (exit 2).
+
+### The reasons why no layout is possible
+- The rules that what stays breaks are listed together with any other reasons. A cord or a cable with several faults of its own is listed for the first.
+- A pair that's pinned or kept in one rack is listed once for each such `pair` line, in the order of the file.
 - A kept device's rack is only said to need an outlet if it has none for the device, whichever strips its cords are on. If a kept cord's strip is too weak and the rack has no other, both reasons are given.
+
+### The options
+- `--reuse` without `--keep` is refused before any file is read, and so is a second `--keep` or `--save`, even of the same file.
 - A missing `--keep` file is refused, even if `--save` names it too.
-- The record is saved after the plan is printed, and not at all if printing fails, so it never gets ahead of a "Put in" list that nobody saw.
-- `--save` refuses (exit 2) to replace the room file that the command line names, and says that in place of "isn't a record". Mistakes in the room file and in the `--keep` record also come first.
-- A file that can't be read, or isn't UTF-8, "isn't a record". One of only comments is a record, and so is one that `--keep` would refuse for anything but a malformed line.
-- The file is looked at again just before it's saved. If it's no longer a record, it's left alone (exit 3).
-- `--save /dev/stdout` and `/dev/stderr` add the record to that output, whatever it holds.
-- `--reuse` without `--keep` is refused before any file is read, and so is a second `--keep` or `--save`, even of the same file. Of a repeated `--seed` or `--effort`, the last is used.
+- `--save` takes a file for a record if it can be read, is UTF-8 and has no malformed line, even if it has only comments or `--keep` would refuse it. It goes in three steps:
+  1. Before any file is read, it refuses the room file that the command line names (exit 2).
+  2. After any mistake in the room file or the `--keep` record, and before the search, it refuses a file that isn't a record (exit 2).
+  3. It saves once the plan is printed, and not at all if printing fails, so the record never gets ahead of a "Put in" list that nobody saw. A file that's no longer a record by then is left alone (exit 3).

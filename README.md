@@ -10,7 +10,8 @@ each network cable's ports and route, and a shopping list.
     tmp/main --seed 2 --effort 5 < examples/office.room
 
 The same file and options give the same plan. `--seed` tries another search, and `--effort N`
-searches N times as long. A hundred devices take about 3 seconds, and 600 about half a minute.
+searches N times as long. If either is repeated, the last is used. A hundred devices take about 3
+seconds, and 600 about half a minute.
 
 It exits with 0 if it printed a plan, 1 if it has none (and says why), 2 for bad input, and 3 if the
 output or the record couldn't be written.
@@ -131,7 +132,8 @@ reasons say what's at fault. To have something planned afresh, delete its lines 
 
 `--save` only replaces a file that's empty or reads as a record with no malformed line. Any other is
 bad input, and is left alone. **It does replace any record, with or without `--keep`,** so leaving
-that off, or naming another room's record, loses the record of what's installed.
+that off, or naming another room's record, loses the record of what's installed. Saving to
+`/dev/stdout` or `/dev/stderr` adds the record to that output, whatever it holds.
 
 ### Reusing what's taken out
 
