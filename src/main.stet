@@ -5,8 +5,8 @@ import ./keeping
 import ./planner { NoPlan }
 import ./promises  // Nothing calls these, but importing them has them proved with the program.
 import ./reader
-import ./records { Entry }
-import ./report
+import ./records
+import ./report { Changes }
 import ./safety
 import ./search { Effort }
 import ./statements { Mistake }
@@ -55,7 +55,8 @@ fn main() -> u8 {
             identical(given, room)
               and safety.is_safe(refit.room, plan)
               and any cli.read<Options> returned asked {
-                io.printed() == report.render(refit.room, plan, refit.taken_out, asked.reuse).bytes
+                listed = Changes { taken_out: refit.taken_out, is_reusing: asked.reuse }
+                io.printed() == report.render(refit.room, plan, listed).bytes
               }
           }
         }
@@ -94,7 +95,7 @@ fn main() -> u8 {
   bytes = io.reader_or_stdin(options.file?.path()).read_all() catch e { return complain(2, "{e}") }
   text = bytes.utf8() else return complain(2, "the room file isn't UTF-8 text")
   var room = reader.read_room(text) catch mistake { return complain(2, mistake_text(mistake)) }
-  var taken_out: List<Entry>? = none
+  var changes: Changes? = none
   if options.keep is some(file) {
     record = io.read_text(file.path()) catch e { return complain(2, "{e}") }
     refit = keeping.keep(room, record) catch mistake {
@@ -102,7 +103,7 @@ fn main() -> u8 {
     }
 
     room = refit.room
-    taken_out = refit.taken_out
+    changes = Changes { taken_out: refit.taken_out, is_reusing: options.reuse }
   }
 
   // A path that can't be looked at is reported when it's time to save.
@@ -114,7 +115,7 @@ fn main() -> u8 {
     return complain(1, no_plan_text(why))
   }
 
-  io.with_stdout(add => add(report.render(room, plan, taken_out, options.reuse))) catch e {
+  io.with_stdout(add => add(report.render(room, plan, changes))) catch e {
     return complain(3, "the output is incomplete: {e}")
   }
 

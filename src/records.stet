@@ -2,8 +2,8 @@
 // since it may tell of things that the room no longer has.
 import ./measures { Millimeters, length_word }
 import ./plans { Cord, Part, Plan }
+import ./products { Product, cables_below, cords_below, times_among, times_used }
 import ./rooms { Device, Feed, Room, Spot }
-import ./shopping { Product, cables_below, cords_below, times_among, times_used }
 import ./statements { Statement }
 
 // Outlets and ports count from 0 here, and from 1 when they're written. A line that's read needn't
@@ -91,11 +91,15 @@ pub fn line_for(entry: Entry) -> Text {
   }
 }
 
-pub type Extent = everything | only_new
-
-pub fn record_of(room: Room, plan: Plan, extent: Extent = :everything) -> Text {
-  write(parts_of(room, plan, extent).map(part => entry_for(room, plan, part)))
+pub fn record_of(room: Room, plan: Plan) -> Text {
+  write_parts(room, plan, parts_of(room, plan, :everything))
 }
+
+pub fn write_parts(room: Room, plan: Plan, parts: [Part]) -> Text {
+  write(parts.map(part => entry_for(room, plan, part)))
+}
+
+pub type Extent = everything | only_new
 
 // The parts of a plan, in a saved record's order.
 pub fn parts_of(room: Room, plan: Plan, extent: Extent) -> List<Part> {

@@ -7,7 +7,7 @@ import ./printouts { Printout }
 import ./random_rooms { random_room }
 import ./read_back
 import ./records
-import ./report
+import ./report { Changes }
 import ./rooms { Device, Pair, Pin, Room }
 import ./statements { Mistake }
 
@@ -83,7 +83,7 @@ data Outcome {
 fn plan_again(room: Room, record: [Words], seed: Int) -> Outcome {
   refit = keeping.keep(room, text_of(record))
   plan = planner.plan_room(refit.room, seed)
-  text = report.render(refit.room, plan, refit.taken_out)
+  text = report.render(refit.room, plan, Changes { taken_out: refit.taken_out })
   (layout, some(changes)) = text.cut_text("Take out\n========\n") else panic("no Take out")
   (taken_out, some(rest)) = changes.cut_text("Put in\n======\n") else panic("no Put in")
   (put_in, some(shopping)) = rest.cut_text("Shopping list") else panic("no Shopping list")
@@ -91,7 +91,8 @@ fn plan_again(room: Room, record: [Words], seed: Int) -> Outcome {
   read_back.check_layout(room, plan, printout)
   saved = lines_of(records.record_of(refit.room, plan))
 
-  reusing = report.render(refit.room, plan, refit.taken_out, is_reusing: true)
+  reusing =
+    report.render(refit.room, plan, Changes { taken_out: refit.taken_out, is_reusing: true })
   (unchanged, some(ending)) = reusing.cut_text("Reuse\n=====\n") else panic("no Reuse")
   (reused, some(shorter)) = ending.cut_text("Shopping list") else panic("no Shopping list")
   expect "{unchanged}Shopping list{shopping}" == text

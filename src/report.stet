@@ -3,20 +3,17 @@ import unicode
 import ./front_views
 import ./measures { length_text }
 import ./plans { Plan }
+import ./products { Product }
 import ./records { Entry }
-import ./reuse { Reuse }
 import ./rooms { DeviceId, Feed, RackId, Room, StripId, TrayId }
 import ./safety
-import ./shopping { Product }
+import ./shopping { Sourcing }
 import ./stacking
 
-// `taken_out` is none if the plan keeps no record, and then no changes are listed or reused.
-pub fn render(
-  room: Room,
-  plan: Plan,
-  taken_out: List<Entry>? = none,
-  is_reusing: Bool = false,
-) -> Text {
+// What's reported of a plan that keeps a record, besides the whole room.
+pub data Changes { taken_out: List<Entry>, is_reusing: Bool = false }
+
+pub fn render(room: Room, plan: Plan, changes: Changes? = none) -> Text {
   proved require safety.is_safe(room, plan)
 
   var sections: List<Text> = [
@@ -26,20 +23,21 @@ pub fn render(
     section("Network cables", cable_table(room, plan)),
   ]
 
-  if taken_out is some(entries) {
-    sections.push(section("Take out", records.write(entries)))
-    sections.push(section("Put in", records.record_of(room, plan, :only_new)))
+  sourcing = shopping.source_parts(room, plan, spares_in(changes))
+  if changes is some(work) {
+    sections.push(section("Take out", records.write(work.taken_out)))
+    sections.push(section("Put in", records.write_parts(room, plan, sourcing.put_in)))
+    if work.is_reusing {
+      sections.push(section("Reuse", reuse_list(room, plan, work.taken_out, sourcing)))
+    }
   }
 
-  if is_reusing and taken_out is some(entries) {
-    found = reuse.match_up(room, plan, entries)
-    sections.push(section("Reuse", reuse_list(room, plan, entries, found)))
-    sections.push(section("Shopping list", shopping_list(found.to_buy)))
-  } else {
-    sections.push(section("Shopping list", shopping_list(shopping.quantities(room, plan))))
-  }
-
+  sections.push(section("Shopping list", shopping_list(sourcing.to_buy)))
   sections.join("\n")
+}
+
+fn spares_in(changes: Changes?) -> [Entry] {
+  if changes is some(work) and work.is_reusing { work.taken_out } else { [] }
 }
 
 fn section(title: Str, body: Str) -> Text {
@@ -148,12 +146,12 @@ fn route_text(room: Room, start: RackId, route: [TrayId]) -> Text {
   if route.is_empty() { "within {stops}" } else { stops }
 }
 
-fn reuse_list(room: Room, plan: Plan, taken_out: [Entry], found: Reuse) -> Text {
+fn reuse_list(room: Room, plan: Plan, spares: [Entry], sourcing: Sourcing) -> Text {
   var text = ""
-  for at, part in found.put_in {
-    source = found.sources[at] else continue
+  for at, part in sourcing.put_in {
+    source = sourcing.sources[at] else continue
     put_in = records.entry_for(room, plan, part)
-    text.add("{records.line_for(taken_out[source])} -> {records.line_for(put_in)}\n")
+    text.add("{records.line_for(spares[source])} -> {records.line_for(put_in)}\n")
   }
 
   text

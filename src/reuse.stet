@@ -1,84 +1,30 @@
 // Matches new cords and cables with those that are taken out, so that they needn't be bought.
 import ./keeping
-import ./plans { Part, Plan }
+import ./products { Product }
 import ./records { CordEntry, End, Entry }
 import ./rooms { Room }
-import ./shopping { Product, is_product }
 
-pub data Reuse {
-  put_in: List<Part>,
-  sources: List<Size?>,       // for each of those, which of the things taken out it takes, if any
-  to_buy: Map<Product, Int>,  // how many of each product are still needed
-}
-
-pub fn match_up(room: Room, plan: Plan, taken_out: [Entry]) -> Reuse {
-  require plan.cables.size == room.links.size, plan.placements.size == room.devices.size
-  claim result.sources.size == result.put_in.size and takes_none_twice(result.sources)
-
-  // Nobody is left holding a cord or a cable that's too short or won't plug in.
-  claim every at, source in result.sources {
+// For each need, returns the position of the old cord or cable that meets it, if there is one.
+pub fn match_up(room: Room, taken_out: [Entry], needed: [Product?]) -> List<Size?> {
+  claim result.size == needed.size and takes_none_twice(result)
+  claim every at, source in result {
     if source is some(from) {
-      from < taken_out.size and can_stand_in(room, plan, taken_out[from], result.put_in[at])
+      from < taken_out.size
+        and needed[at] is some(product)
+        and was_used_as(room, taken_out[from], product)
     }
   }
 
-  // What isn't reused is bought, and nothing else is.
-  claim every product: Product {
-    (result.to_buy.get(product) else 0) == range_list(0, result.put_in.size).count(
-      at => result.sources[at] is none and is_product(room, plan, result.put_in[at], product)
-    )
-  }
-
-  claim every _, count in result.to_buy { count > 0 }
-
-  // Buying and reusing together cover all that the plan uses and doesn't keep.
-  claim every product: Product {
-    shopping.times_among(room, plan, result.put_in, product)
-      == shopping.times_used(room, plan, product)
-  }
-
-  put_in = records.parts_of(room, plan, :only_new)
-  needed = put_in.map(part => product_for(room, plan, part))
-  sources = first_alike(identify(room, taken_out), needed)
-  prove every at, part in put_in {
-    every product: Product {
-      (needed[at] == product) == is_product(room, plan, part, product)
-    }
-  }
-
-  Reuse { put_in, sources, to_buy: unmet(needed, sources) }
+  first_alike(old_products(room, taken_out), needed)
 }
 
-fn unmet(needed: [Product?], sources: [Size?]) -> Map<Product, Int> {
-  require sources.size == needed.size
-  claim every product: Product {
-    (result.get(product) else 0)
-      == range_list(0, needed.size).count(at => sources[at] is none and needed[at] == product)
-  }
-
-  claim every _, count in result { count > 0 }
-
-  var counts = Map<Product, Int>()
-  for at, need in needed {
-    if need is some(product) and sources[at] is none { counts.increment(product) }
-  }
-
-  counts
-}
-
-spec fn takes_none_twice(sources: [Size?]) -> Bool {
+pub spec fn takes_none_twice(sources: [Size?]) -> Bool {
   every at, source in sources {
     every earlier in 0..at { source is none or sources[earlier] != source }
   }
 }
 
-spec fn can_stand_in(room: Room, plan: Plan, entry: Entry, part: Part) -> Bool {
-  any product: Product {
-    was_used_as(room, entry, product) and is_product(room, plan, part, product)
-  }
-}
-
-spec fn was_used_as(room: Room, entry: Entry, product: Product) -> Bool {
+pub spec fn was_used_as(room: Room, entry: Entry, product: Product) -> Bool {
   match entry {
     :mounted(_) => false
     :cord(cord) => product.purpose == :power
@@ -111,28 +57,9 @@ spec fn was_in_port(room: Room, end: End, connector: Text) -> Bool {
   }
 }
 
-// Returns none for a device, which is neither bought nor reused.
-fn product_for(room: Room, plan: Plan, part: Part) -> Product? {
-  claim every product: Product { (result == product) == is_product(room, plan, part, product) }
-
-  match part {
-    :device(_) => none
-    :cord(id, cord) => Product {
-      purpose: :power,
-      connector: room.devices[id].plug,
-      length: cord.length,
-    }
-    :cable(id) => Product {
-      purpose: :network,
-      connector: room.links[id].connector,
-      length: plan.cables[id].length,
-    }
-  }
-}
-
 // A line that names no connector is taken to have that of a socket which the cord or cable comes
 // out of. If the room no longer has one, there's no telling what it fits, and it gets none.
-fn identify(room: Room, taken_out: [Entry]) -> List<Product?> {
+fn old_products(room: Room, taken_out: [Entry]) -> List<Product?> {
   claim result.size == taken_out.size
   claim every at, found in result {
     if found is some(product) { was_used_as(room, taken_out[at], product) }
@@ -140,10 +67,10 @@ fn identify(room: Room, taken_out: [Entry]) -> List<Product?> {
 
   strips = keeping.ids_by_name(room.strips.map(strip => strip.name))
   devices = keeping.ids_by_name(room.devices.map(device => device.name))
-  taken_out.map(entry => product_of(room, strips, devices, entry))
+  taken_out.map(entry => old_product(room, strips, devices, entry))
 }
 
-fn product_of(
+fn old_product(
   room: Room,
   strips: Map<Text, Size>,
   devices: Map<Text, Size>,

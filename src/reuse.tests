@@ -1,5 +1,6 @@
 import ./planner
 import ./samples { room_with }
+import ./shopping { Sourcing }
 
 // `new` needs a C13 cord, an rj45 cable and an sfp cable, in that order. All are 2 m long.
 const room = room_with("""
@@ -16,9 +17,9 @@ const room = room_with("""
 
 const mounts = "mounted panel rack=R at=4\nmounted old rack=R at=1\nmounted older rack=R9 at=1"
 
-fn reusing(lines: Str) -> Reuse {
+fn reusing(lines: Str) -> Sourcing {
   refit = keeping.keep(room, "{lines}\n{mounts}")
-  match_up(refit.room, planner.plan_room(refit.room), refit.taken_out)
+  shopping.source_parts(refit.room, planner.plan_room(refit.room), refit.taken_out)
 }
 
 test "each takes the first of its length, and only the rest is bought" {

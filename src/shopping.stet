@@ -1,115 +1,100 @@
-// The cables and cords to buy for a plan, which are those that aren't kept.
-import ./measures { Millimeters }
+// Works out what to buy, which is each cord and cable of a plan that isn't kept or reused.
 import ./plans { Part, Plan }
-import ./rooms { Feed, Room }
+import ./products { Product, is_product, times_among, times_used }
+import ./records { Entry }
+import ./reuse { takes_none_twice, was_used_as }
+import ./rooms { Room }
 
-pub table Purpose | label: Str {
-  network         | "network cable"
-  power           | "power cord"
+// Where a plan's new things come from.
+pub data Sourcing {
+  put_in: List<Part>,
+  sources: List<Size?>,       // for each of those, which of the spares it takes, if any
+  to_buy: Map<Product, Int>,  // how many of each product are still needed
 }
 
-pub data Product { purpose: Purpose, connector: Text, length: Millimeters }
-
-// Returns how many of each product to buy.
-pub fn quantities(room: Room, plan: Plan) -> Map<Product, Int> {
+// `spares` are the things taken out that may be reused, so there are none without --reuse.
+pub fn source_parts(room: Room, plan: Plan, spares: [Entry]) -> Sourcing {
   require plan.cables.size == room.links.size, plan.placements.size == room.devices.size
-  claim every product: Product {
-    (result.get(product) else 0) == times_used(room, plan, product)
+  claim result.sources.size == result.put_in.size and takes_none_twice(result.sources)
+
+  // Nobody is left holding a cord or a cable that's too short or won't plug in.
+  claim every at, source in result.sources {
+    if source is some(from) {
+      from < spares.size and can_stand_in(room, plan, spares[from], result.put_in[at])
+    }
   }
 
-  tally(cables(room, plan) + cords(room, plan, :a) + cords(room, plan, :b))
+  // What isn't reused is bought, and nothing else is.
+  claim every product: Product {
+    (result.to_buy.get(product) else 0) == range_list(0, result.put_in.size).count(
+      at => result.sources[at] is none and is_product(room, plan, result.put_in[at], product)
+    )
+  }
+
+  claim every _, count in result.to_buy { count > 0 }
+
+  // Buying and reusing together cover all that the plan uses and doesn't keep.
+  claim every product: Product {
+    times_among(room, plan, result.put_in, product) == times_used(room, plan, product)
+  }
+
+  // With nothing to reuse, all of that is bought.
+  claim if spares.is_empty() {
+    every product: Product {
+      (result.to_buy.get(product) else 0) == times_used(room, plan, product)
+    }
+  }
+
+  put_in = records.parts_of(room, plan, :only_new)
+  needed = put_in.map(part => new_product(room, plan, part))
+  sources = reuse.match_up(room, spares, needed)
+  prove every at, part in put_in {
+    every product: Product {
+      (needed[at] == product) == is_product(room, plan, part, product)
+    }
+  }
+
+  Sourcing { put_in, sources, to_buy: unmet(needed, sources) }
 }
 
-pub spec fn times_used(room: Room, plan: Plan, product: Product) -> Int {
-  uses_as_cable(room, plan, product)
-    + uses_as_cord(room, plan, product, :a)
-    + uses_as_cord(room, plan, product, :b)
+spec fn can_stand_in(room: Room, plan: Plan, entry: Entry, part: Part) -> Bool {
+  any product: Product {
+    was_used_as(room, entry, product) and is_product(room, plan, part, product)
+  }
 }
 
-spec fn uses_as_cable(room: Room, plan: Plan, product: Product) -> Int {
-  cables_below(room, plan, product, room.links.size)
-}
+// Returns none for a device, which is neither bought nor reused.
+fn new_product(room: Room, plan: Plan, part: Part) -> Product? {
+  claim every product: Product { (result == product) == is_product(room, plan, part, product) }
 
-spec fn uses_as_cord(room: Room, plan: Plan, product: Product, feed: Feed) -> Int {
-  cords_below(room, plan, product, feed, room.devices.size)
-}
-
-// These two count the uses by the links or the devices whose ids are below `end`.
-pub spec fn cables_below(room: Room, plan: Plan, product: Product, end: Int) -> Int {
-  range_list(0, end).count(
-    id => product.purpose == :network
-      and room.links[id].connector == product.connector
-      and plan.cables[id].length == product.length
-      and not room.kept_cables.has(id)
-  )
-}
-
-pub spec fn cords_below(room: Room, plan: Plan, product: Product, feed: Feed, end: Int) -> Int {
-  range_list(0, end).count(
-    id => product.purpose == :power
-      and room.devices[id].plug == product.connector
-      and plan.placements[id].cord(feed) is some(cord)
-      and cord.length == product.length
-      and not room.devices[id].kept_cords.has(cord)
-  )
-}
-
-pub spec fn times_among(room: Room, plan: Plan, parts: [Part], product: Product) -> Int {
-  parts.count(part => is_product(room, plan, part, product))
-}
-
-pub spec fn is_product(room: Room, plan: Plan, part: Part, product: Product) -> Bool {
   match part {
-    :device(_) => false
-    :cord(id, cord) => product.purpose == :power
-      and room.devices.get(id)?.plug == product.connector
-      and cord.length == product.length
-    :cable(id) => product.purpose == :network
-      and room.links.get(id)?.connector == product.connector
-      and plan.cables.get(id)?.length == product.length
-  }
-}
-
-fn cables(room: Room, plan: Plan) -> List<Product> {
-  require plan.cables.size == room.links.size
-  claim every product: Product {
-    result.count(each => each == product) == uses_as_cable(room, plan, product)
-  }
-
-  var products = List<Product>()
-  for id, link in room.links {
-    if room.kept_cables.has(id) { continue }
-    products.push(Product {
+    :device(_) => none
+    :cord(id, cord) => Product {
+      purpose: :power,
+      connector: room.devices[id].plug,
+      length: cord.length,
+    }
+    :cable(id) => Product {
       purpose: :network,
-      connector: link.connector,
+      connector: room.links[id].connector,
       length: plan.cables[id].length,
-    })
+    }
   }
-
-  products
 }
 
-fn cords(room: Room, plan: Plan, feed: Feed) -> List<Product> {
+fn unmet(needed: [Product?], sources: [Size?]) -> Map<Product, Int> {
+  require sources.size == needed.size
   claim every product: Product {
-    result.count(each => each == product) == uses_as_cord(room, plan, product, feed)
+    (result.get(product) else 0)
+      == range_list(0, needed.size).count(at => sources[at] is none and needed[at] == product)
   }
 
-  var products = List<Product>()
-  for id, device in room.devices {
-    cord = plan.placements[id].cord(feed) else continue
-    if device.kept_cords.has(cord) { continue }
-    products.push(Product { purpose: :power, connector: device.plug, length: cord.length })
-  }
-
-  products
-}
-
-fn tally(products: [Product]) -> Map<Product, Int> {
-  claim every product: Product {
-    (result.get(product) else 0) == products.count(each => each == product)
-  }
+  claim every _, count in result { count > 0 }
 
   var counts = Map<Product, Int>()
-  for product in products { counts.increment(product) }
+  for at, need in needed {
+    if need is some(product) and sources[at] is none { counts.increment(product) }
+  }
+
   counts
 }

@@ -14,7 +14,7 @@ test "cables and cords are counted by connector and length" {
     stock sfp 1m 2m
     stock rj45 2m
     """)
-  expect quantities(room, planner.plan_room(room)) == Map.of_pairs([
+  expect source_parts(room, planner.plan_room(room), []).to_buy == Map.of_pairs([
     (Product { purpose: :network, connector: "sfp", length: 2000 }, 2),
     (Product { purpose: :network, connector: "rj45", length: 2000 }, 1),
     (Product { purpose: :power, connector: "C13", length: 1000 }, 3),
