@@ -56,10 +56,18 @@ pub fn read_printout(text: Str) -> Printout {
   }
 }
 
+pub fn heading(title: Str) -> Text { "{title}\n{"=".repeat(title.size)}\n" }
+
+// What comes before a section's heading, and all that comes after it.
+pub fn cut_at(text: Str, title: Str) -> (Str, Str) {
+  (above, some(below)) = text.cut_text(heading(title)) else panic("there's no {title}")
+  (above, below)
+}
+
 fn sections(text: Str) -> List<Text> {
   var bodies = List<Text>(), rest = text
   for title in reverse titles {
-    (above, some(body)) = rest.cut_text("{title}\n{"=".repeat(title.size)}\n") else break
+    (above, body) = cut_at(rest, title)
     bodies.insert(0, body.trim_end())
     rest = above
   }

@@ -1,4 +1,5 @@
 import ./random_rooms { file_for, random_room }
+import ./samples { office_bytes }
 
 const start = """
   feed A capacity=3000W
@@ -115,4 +116,11 @@ test "a second cabling line can't quietly lower the slack" {
     line: 6,
     message: "cabling is given twice",
   }
+}
+
+test "a damaged file is read or refused, and never crashes the reader" (position: u16, byte: u8?) {
+  var input = copy office_bytes
+  index = Int(position) % input.size
+  if byte is some(new_byte) { input[index] = new_byte } else { input.truncate(index) }
+  _ = read_room(input.utf8_lossy()) catch _ {}
 }

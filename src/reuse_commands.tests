@@ -1,22 +1,22 @@
-// Runs the real main with --reuse, on a simulated machine.
-import server/scenarios { CommandResult, read_file, run_command, write_file }
-import ./main
-
-fn with_tool(scene: fn()) { scenarios.run(main.main, autostart: false, scene) }
+// Runs the real main with --reuse.
+import server/scenarios { read_file, run_command, write_file }
+import ./commands { refusal, report_from, with_tool }
+import ./printouts
+import ./samples { bottom_server, rack_with_outlets, top_panel }
 
 // Returns the report from "Reuse" on, having checked that all else is as without the option.
-fn reuse_and_shopping(record: Str, room: Str) -> Text {
+fn run_reusing(record: Str, room: Str) -> Text {
   write_file("built", record)
   plain = run_command("--keep built --save plain", input: room)
   run = run_command("--keep built --reuse --save built", input: room)
-  expect plain.exit_code == 0 and run.exit_code == 0 and run.stderr == ""
-  expect read_file("built") == read_file("plain")
-  (rest, _) = plain.stdout.cut_text("Shopping list\n")
-  run.stdout.strip_prefix(rest) else panic("the rest of the report has changed")
+  ending = report_from("Reuse", run)
+  expect plain.exit_code == 0 and read_file("built") == read_file("plain")
+  expect run.stdout == printouts.cut_at(plain.stdout, "Shopping list").0 + ending
+  ending
 }
 
 // `new` has taken the place of `old`.
-const one_rack = """
+const upgraded_room = """
   feed A capacity=2000W
   feed B capacity=2000W
   rack R1 height=4U rise=0.5m
@@ -54,7 +54,7 @@ const nothing_reused = """
 
 test "a server that's replaced leaves nothing to buy, and then nothing to reuse" with scenarios {
   with_tool(() => {
-    expect reuse_and_shopping(old_server("1m", "1m", ["ports=1,1 length=2m"]), one_rack) == """
+    expect run_reusing(old_server("1m", "1m", ["ports=1,1 length=2m"]), upgraded_room) == """
       Reuse
       =====
       cord old strip=R1-A outlet=1 length=1m -> cord new strip=R1-A outlet=1 length=1m plug=C13
@@ -67,7 +67,7 @@ test "a server that's replaced leaves nothing to buy, and then nothing to reuse"
 
       """
     saved = read_file("built") else panic("it was saved")
-    expect reuse_and_shopping(saved, one_rack)
+    expect run_reusing(saved, upgraded_room)
       == "Reuse\n=====\nNone.\n\nShopping list\n=============\nNone.\n"
   })
 }
@@ -75,7 +75,7 @@ test "a server that's replaced leaves nothing to buy, and then nothing to reuse"
 test "without --reuse, everything that's put in is bought" with scenarios {
   with_tool(() => {
     write_file("built", old_server("1m", "1m", ["ports=1,1 length=2m"]))
-    run = run_command("--keep built", input: one_rack)
+    run = run_command("--keep built", input: upgraded_room)
     expect run.exit_code == 0 and run.stdout.ends_with("""
       cable new panel ports=1,1 length=2m type=rj45
 
@@ -92,7 +92,7 @@ test "without --reuse, everything that's put in is bought" with scenarios {
 test "each takes the first of its length that's left, and the rest are bought" with scenarios {
   with_tool(() => {
     cables = ["ports=3,3 length=2m", "ports=1,1 length=3m", "ports=2,2 length=2m"]
-    expect reuse_and_shopping(old_server("2m", "1m", cables), "{one_rack} count=3") == """
+    expect run_reusing(old_server("2m", "1m", cables), "{upgraded_room} count=3") == """
       Reuse
       =====
       cord old strip=R1-B outlet=1 length=1m -> cord new strip=R1-A outlet=1 length=1m plug=C13
@@ -111,7 +111,7 @@ test "each takes the first of its length that's left, and the rest are bought" w
 
 test "a longer one doesn't count, and a cord isn't a cable" with scenarios {
   with_tool(() => {
-    expect reuse_and_shopping(old_server("2m", "2m", ["ports=1,1 length=3m"]), one_rack)
+    expect run_reusing(old_server("2m", "2m", ["ports=1,1 length=3m"]), upgraded_room)
       == nothing_reused
   })
 }
@@ -119,7 +119,7 @@ test "a longer one doesn't count, and a cord isn't a cable" with scenarios {
 test "lengths match however they're written, and a spare may be left over" with scenarios {
   with_tool(() => {
     record = old_server("1.000m", "1m", ["ports=2,2 length=2m", "ports=1,1 length=2m"])
-    expect reuse_and_shopping(record, one_rack) == """
+    expect run_reusing(record, upgraded_room) == """
       Reuse
       =====
       cord old strip=R1-A outlet=1 length=1m -> cord new strip=R1-A outlet=1 length=1m plug=C13
@@ -158,7 +158,7 @@ test "a cable that serves no link is reused on another route" with scenarios {
       link p3 p1 type=rj45 count=2
       stock rj45 2m 5m
       """
-    expect reuse_and_shopping(record, room) == """
+    expect run_reusing(record, room) == """
       Reuse
       =====
       cable p2 p1 R2 R1 ports=2,2 length=5m -> cable p3 p1 R3 R1 ports=1,2 length=5m type=rj45
@@ -174,17 +174,66 @@ test "a cable that serves no link is reused on another route" with scenarios {
 
 test "one of the right length is still bought if the old one wouldn't plug in" with scenarios {
   with_tool(() => {
-    room = one_rack.replace("1xC13", "1xC19,1xC13").replace("4xrj45", "1xsas,4xrj45")
-    expect reuse_and_shopping(old_server("1m", "1m", ["ports=1,1 length=2m"]), room)
-      == nothing_reused
+    room = upgraded_room.replace("1xC13", "1xC19,1xC13").replace("4xrj45", "1xsas,4xrj45")
+    expect run_reusing(old_server("1m", "1m", ["ports=1,1 length=2m"]), room) == nothing_reused
   })
 }
 
-test "--reuse without --keep exits with 2" with scenarios {
+test "--reuse goes by the named connector, though its sockets have changed or gone" with scenarios {
   with_tool(() => {
-    expect run_command(each("--reuse", "--reuse --save built", "missing --reuse"), input: one_rack)
-      == CommandResult { exit_code: 2, stderr: "rack-layout: --reuse needs --keep\n" }
-    expect read_file("built") is none
+    write_file(
+      "built",
+      """
+        mounted panel rack=R1 at=4
+        mounted old rack=R1 at=1
+        cord old strip=R1-A outlet=1 length=1m plug=C13
+        cord old strip=R1-B outlet=1 length=1m plug=C13
+        mounted tape rack=R1 at=2
+        cable old tape type=sas ports=1,1 length=2m
+        cable old panel ports=2,1 length=2m type=sas
+        """,
+    )
+    room = rack_with_outlets(
+      "C19",
+      """
+        {top_panel} ports=3xrj45
+        device new {bottom_server} plug=C19 ports=1xrj45,1xsas
+        device shelf height=1U weight=5kg power=0W ports=1xsas rack=R1 at=2
+        link new panel type=rj45
+        link new shelf type=sas
+        """,
+    )
+    run = run_command("--keep built --reuse", input: room)
+    expect report_from("Take out", run) == """
+      Take out
+      ========
+      mounted old rack=R1 at=1
+      cord old strip=R1-A outlet=1 length=1m plug=C13
+      cord old strip=R1-B outlet=1 length=1m plug=C13
+      mounted tape rack=R1 at=2
+      cable old tape ports=1,1 length=2m type=sas
+      cable old panel ports=2,1 length=2m type=sas
+
+      Put in
+      ======
+      mounted new rack=R1 at=1
+      cord new strip=R1-A outlet=1 length=1m plug=C19
+      cord new strip=R1-B outlet=1 length=1m plug=C19
+      mounted shelf rack=R1 at=2
+      cable new panel ports=1,1 length=2m type=rj45
+      cable new shelf ports=2,1 length=2m type=sas
+
+      Reuse
+      =====
+      cable old tape ports=1,1 length=2m type=sas -> cable new shelf ports=2,1 length=2m type=sas
+
+      Shopping list
+      =============
+      Count  Length  Item
+          1     2 m  rj45 network cable
+          2     1 m  C19 power cord
+
+      """
   })
 }
 
@@ -209,8 +258,8 @@ test "a repeated line is refused, and never counts as a spare" with scenarios {
       {lines}
       """
     write_file("built", record)
-    expect run_command("--keep built --reuse --save built", input: one_rack)
-      == CommandResult { exit_code: 2, stderr: "rack-layout: built {message}\n" }
+    expect run_command("--keep built --reuse --save built", input: upgraded_room)
+      == refusal("built {message}")
     expect read_file("built") == record
   })
 }
