@@ -9,8 +9,19 @@ pub fn with_tool(scene: fn()) {
   scenarios.run(main.main, autostart: false, files: [("office.room", office)], scene)
 }
 
-pub fn impossible(reason: Str) -> CommandResult {
-  CommandResult { exit_code: 1, stderr: "rack-layout: no layout is possible:\n  - {reason}\n" }
+pub fn impossible(reasons: [Str]) -> CommandResult {
+  lines = reasons.map(reason => "  - {reason}\n").join("")
+  CommandResult { exit_code: 1, stderr: "rack-layout: no layout is possible:\n{lines}" }
+}
+
+pub fn not_found(fault: Str) -> CommandResult {
+  stderr = """
+    rack-layout: no layout was found. In the closest attempt:
+      - {fault}
+    Ease one of those limits, or search for longer with --effort.
+
+    """
+  CommandResult { exit_code: 1, stderr }
 }
 
 pub fn refusal(message: Str) -> CommandResult {

@@ -3,8 +3,8 @@ import server/scenarios { CommandResult, read_file, run_command, write_file }
 import ./commands { impossible, refusal, report_from, with_tool }
 import ./printouts
 import ./samples {
-  bottom_server, db_record, db_room, db_room_without_stock, db_stock, office, rack_with_outlets,
-  top_panel,
+  bottom_server, db_record, db_room, db_room_without_stock, db_stock, lone_db_room, office,
+  rack_with_outlets, top_panel,
 }
 
 fn run_keeping(record: Str, room: Str) -> CommandResult {
@@ -299,9 +299,9 @@ test "an old record gains connectors, and is then replaced where they change" wi
 test "what stays may break a rule, which exits with 1" with scenarios {
   with_tool(() => {
     expect run_keeping(handwritten, web_room().replace("300W", "951W"))
-      == impossible("strip R1-A gives 1000 W, but 1001 W is kept on it")
+      == impossible(["strip R1-A gives 1000 W, but 1001 W is kept on it"])
     expect run_keeping(handwritten, web_room("cabling slack=15%"))
-      == impossible("the kept cable from port 2 of web to port 2 of sw is 0.003 m too short")
+      == impossible(["the kept cable from port 2 of web to port 2 of sw is 0.003 m too short"])
   })
 }
 
@@ -310,7 +310,18 @@ test "a kept cord's weak strip is blamed, and not a rack that has a stronger one
     weak = db_room.replace("feed=B capacity=1000W", "feed=B capacity=300W")
     spare = "strip R1-B2 rack=R1 feed=B capacity=1500W outlets=1xC13"
     expect run_keeping(db_record, "{weak}\n{spare}")
-      == impossible("strip R1-B gives 300 W, but 650 W is kept on it")
+      == impossible(["strip R1-B gives 300 W, but 650 W is kept on it"])
+  })
+}
+
+test "a kept cord's weak strip and its rack are both blamed if there's no other" with scenarios {
+  with_tool(() => {
+    (record, _) = db_record.cut_text("mounted panel")
+    weak = lone_db_room.replace("feed=B capacity=1000W", "feed=B capacity=500W")
+    expect run_keeping(record, weak) == impossible([
+      "strip R1-B gives 500 W, but 650 W is kept on it",
+      "db is kept in R1, which needs a C13 outlet for 650 W on each feed",
+    ])
   })
 }
 

@@ -35,6 +35,17 @@ pub const db_record = """
 
   """
 
+// A database that fills the only rack.
+pub const lone_db_room = """
+  feed A capacity=2000W
+  feed B capacity=2000W
+  rack R1 height=2U rise=0.5m
+  strip R1-A rack=R1 feed=A capacity=1000W outlets=1xC13
+  strip R1-B rack=R1 feed=B capacity=1000W outlets=1xC13
+  device db height=2U weight=28kg power=650W supplies=2
+  stock C13 1m 2m
+  """
+
 // A rack with one outlet of this kind on each feed.
 pub fn rack_with_outlets(outlet: Str, devices: Str) -> Text {
   """

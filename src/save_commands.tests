@@ -1,7 +1,7 @@
 // Runs the real main with --save.
 import server/scenarios { read_file, read_file_bytes, run_command, write_file }
 import ./commands { refusal, with_tool }
-import ./samples { db_record, db_room, db_room_without_stock }
+import ./samples { db_record, db_room, db_room_without_stock, lone_db_room }
 
 test "--save prints the plan as usual, and writes all of it" with scenarios {
   with_tool(() => {
@@ -28,6 +28,50 @@ test "a record that can't be written exits with 3" with scenarios {
   })
 }
 
+test "the plan is still printed if its record can't be written" with scenarios {
+  with_tool(() => {
+    run = run_command("--save missing/built", input: lone_db_room)
+    expect run.exit_code == 3 and run.stderr.contains("the record wasn't saved")
+    expect run.stdout == """
+      Front views
+      ===========
+        R1
+        ┌─────────────┐
+      2 │ ┏ db  28 kg │
+      1 │ ┗           │
+        └─────────────┘
+        2 of 2U, 28 kg
+
+      Outlet plan
+      ===========
+      R1-A (rack R1, feed A): 1 of 1 outlets, at most 650 of 1000 W
+        Outlet  Plug  Device   Draw  Cord
+             1  C13   db      650 W   1 m
+
+      R1-B (rack R1, feed B): 1 of 1 outlets, at most 650 of 1000 W
+        Outlet  Plug  Device   Draw  Cord
+             1  C13   db      650 W   1 m
+
+      If a feed fails
+      ===============
+      If A fails, B carries at most 650 of 2000 W.
+        Nothing goes off.
+      If B fails, A carries at most 650 of 2000 W.
+        Nothing goes off.
+
+      Network cables
+      ==============
+      None.
+
+      Shopping list
+      =============
+      Count  Length  Item
+          2     1 m  C13 power cord
+
+      """
+  })
+}
+
 test "a crash or a failing disk never leaves part of a record" with scenarios {
   with_tool(() => {
     write_file("built", "mounted panel rack=R2 at=2\n")
@@ -37,9 +81,10 @@ test "a crash or a failing disk never leaves part of a record" with scenarios {
 
 test "the record never replaces the room file" with scenarios {
   with_tool(() => {
-    write_file("room", db_room)
-    expect run_command("room --save ./room") == refusal("--save names the room file")
-    expect read_file("room") == db_room
+    (room, path) = each((db_room, "./room"), (lone_db_room, "room"))
+    write_file("room", room)
+    expect run_command("room --save {path}") == refusal("--save names the room file")
+    expect read_file("room") == room
   })
 }
 
