@@ -5,6 +5,7 @@ import ./kept_needs
 import ./lengths
 import ./measures { length_text, weight_text }
 import ./plans { Cord }
+import ./records { End, port_text }
 import ./rooms { Device, DeviceId, Feed, LinkId, Point, Room, Spot }
 
 pub fn found_in(room: Room) -> List<Text> {
@@ -116,11 +117,9 @@ fn of_cable(room: Room, id: LinkId) -> Text? {
 fn cable_text(room: Room, id: LinkId) -> Text {
   link = room.links[id]
   cable = room.kept_cables[id].cable
-  "from {port_text(room, (link.from, cable.from_port))} to {port_text(room, (link.to, cable.to_port))}"
-}
-
-fn port_text(room: Room, end: (DeviceId, Size)) -> Text {
-  "port {end.1 + 1} of {room.devices[end.0].name}"
+  from = End { device: room.devices[link.from].name, port: cable.from_port }
+  to = End { device: room.devices[link.to].name, port: cable.to_port }
+  "from {port_text(from)} to {port_text(to)}"
 }
 
 fn overweight_racks(room: Room) -> List<Text> {

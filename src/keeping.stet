@@ -1,6 +1,7 @@
 // Sorts a record into what stays and what goes. Whether what stays is safe is for the planner.
+import ./directories { Directory, ids_by_name }
 import ./plans { Cable, Cord }
-import ./records { CableEntry, CordEntry, End, Entry, Line, MountEntry }
+import ./records { CableEntry, CordEntry, End, Entry, Line, MountEntry, port_text }
 import ./rooms { Device, DeviceId, KeptCable, Link, LinkId, Point, Room, Spot, TrayId }
 import ./statements { Mistake }
 
@@ -55,8 +56,10 @@ pub fn keep(room: Room, record: Str) -> Refit {
       every earlier in 0..done { not share_socket(lines[earlier].entry, lines[done].entry) }
     }
 
-    occupy_sockets(edit users, line)
-    stays = keeper.add(line) catch refusal {
+    stays = {
+      occupy_sockets(edit users, line)
+      keeper.add(line)
+    } catch refusal {
       fail Mistake { line: line.number, message: refusal.message }
     }
 
@@ -69,6 +72,9 @@ pub fn keep(room: Room, record: Str) -> Refit {
 
   Refit { room: Room { ..room, devices, kept_cables: keeper.cables }, taken_out }
 }
+
+// What's wrong with a line. `keep` adds its number.
+type Refusal { message: Text }
 
 // These go by name, since a line that's taken out may use one that the room lacks.
 type Socket = outlet(strip: Text, outlet: Size) | port(End)
@@ -87,7 +93,7 @@ fn occupy_sockets(edit users: Map<Socket, Int>, line: Line) {
 
 fn occupy(edit users: Map<Socket, Int>, take socket: Socket, line: Int) {
   if users.get(socket) is some(earlier) {
-    fail Mistake { line, message: "{socket_text(socket)} is already used on line {earlier}" }
+    fail Refusal { message: "{socket_text(socket)} is already used on line {earlier}" }
   }
 
   users[socket] = line
@@ -139,13 +145,10 @@ spec fn is_end(room: Room, end: End, id: DeviceId, port: Size) -> Bool {
   room.devices.get(id)?.name == end.device and end.port == port
 }
 
-type Refusal { message: Text }
-
 type Keeper {
   room: read Room,
-  devices: Map<Text, Size>,
+  directory: Directory,
   racks: Map<Text, Size>,
-  strips: Map<Text, Size>,
   junctions: Map<Text, Size>,
   trays: Map<(Point, Point), TrayId> = Map(),
   mount_lines: Map<Text, Int> = Map(),        // the first line that mounts each device
@@ -156,8 +159,7 @@ type Keeper {
   cords: List<List<Cord>>,
   cables: Map<LinkId, KeptCable> = Map(),
 }
-  claim every name, id in @devices { @room.devices.get(id)?.name == name }
-  claim every name, id in @strips { @room.strips.get(id)?.name == name }
+  claim identical(@directory.room, @room)
   claim every key, ids in @unserved {
     every id in ids {
       @room.links.get(id) is some(link) and undirected(link) == key
@@ -167,9 +169,8 @@ type Keeper {
 fn Keeper.new(room: Room, lines: [Line]) -> Keeper {
   var keeper = Keeper {
     room,
-    devices: ids_by_name(room.devices.map(device => device.name)),
+    directory: Directory(room),
     racks: ids_by_name(room.racks.map(rack => rack.name)),
-    strips: ids_by_name(room.strips.map(strip => strip.name)),
     junctions: ids_by_name(room.junctions),
     spots: List.filled(room.devices.size, none),
     cords: List.filled(room.devices.size, List<Cord>()),
@@ -185,14 +186,6 @@ fn Keeper.new(room: Room, lines: [Line]) -> Keeper {
   }
 
   keeper
-}
-
-pub fn ids_by_name(names: [Text]) -> Map<Text, Size> {
-  claim every name, id in result { id < names.size and names[id] == name }
-
-  var ids = Map<Text, Size>()
-  for id, name in names { ids[name] = id }
-  ids
 }
 
 fn undirected(link: Link) -> Link {
@@ -214,7 +207,7 @@ fn Keeper.add_mount(edit self, mount: MountEntry, line: Int) -> Bool {
     fail Refusal { message: "{mount.device} is already mounted on line {first}" }
   }
 
-  id = @devices.get(mount.device) else return false
+  id = @directory.devices.get(mount.device) else return false
   rack = @racks.get(mount.rack) else fail unknown("rack", mount.rack)
   @spots[id] = @room.devices[id].spot_at(rack, mount.bottom)
   true
@@ -223,7 +216,7 @@ fn Keeper.add_mount(edit self, mount: MountEntry, line: Int) -> Bool {
 fn Keeper.add_cord(edit self, cord: CordEntry) -> Bool {
   id = @mounted_device(cord.device) else return false
   if cord.plug is some(plug) and plug != @room.devices[id].plug { return false }
-  strip = @strips.get(cord.strip) else fail unknown("strip", cord.strip)
+  strip = @directory.strips.get(cord.strip) else fail unknown("strip", cord.strip)
   if cord.outlet >= @room.strips[strip].outlets.size {
     fail Refusal { message: "{cord.strip} has no outlet {cord.outlet + 1}" }
   }
@@ -239,18 +232,7 @@ fn Keeper.add_cable(edit self, cable: CableEntry) -> Bool {
 
   ends = (@mounted_device(cable.from.device), @mounted_device(cable.to.device))
   (some(from), some(to)) = ends else return false
-  if cable.connector is some(named) {
-    if @room.devices[from].ports.get(cable.from.port) != named { return false }
-    if @room.devices[to].ports.get(cable.to.port) != named { return false }
-  }
-
-  (connector, other) = (@connector_at(from, cable.from), @connector_at(to, cable.to))
-  if connector != other {
-    fail Refusal {
-      message: "{port_text(cable.from)} is {connector}, but {port_text(cable.to)} is {other}",
-    }
-  }
-
+  connector = @fitting_connector(cable) else return false
   edit links = @unserved.get(undirected(Link { from, to, connector })) else return false
   id = links.pop() else return false
   kept = @traced(cable)
@@ -261,12 +243,24 @@ fn Keeper.add_cable(edit self, cable: CableEntry) -> Bool {
 // Returns none if the device is no longer in the room.
 fn Keeper.mounted_device(self, name: Str) -> DeviceId? {
   if not @mount_lines.has(name) { fail Refusal { message: "the record doesn't mount {name}" } }
-  @devices.get(name)
+  @directory.devices.get(name)
 }
 
-fn Keeper.connector_at(self, id: DeviceId, end: End) -> Text {
-  @room.devices[id].ports.get(end.port)
-    else fail Refusal { message: "{end.device} has no port {end.port + 1}" }
+// Returns the connector of the cable's ports, or none if it names one that they don't both have.
+// A cable that names none is refused unless its ports exist and match.
+fn Keeper.fitting_connector(self, cable: CableEntry) -> Text? {
+  at_from = @directory.port_connector(cable.from)
+  at_to = @directory.port_connector(cable.to)
+  if cable.connector is some(named) and (at_from != named or at_to != named) { return none }
+  one = at_from else fail missing_port(cable.from)
+  other = at_to else fail missing_port(cable.to)
+  if one != other {
+    fail Refusal {
+      message: "{port_text(cable.from)} is {one}, but {port_text(cable.to)} is {other}",
+    }
+  }
+
+  one
 }
 
 // Follows the cable's stops through the room's trays.
@@ -313,11 +307,13 @@ fn unknown(kind: Str, name: Str) -> Refusal {
   Refusal { message: "there's no {kind} named {name}" }
 }
 
+fn missing_port(end: End) -> Refusal {
+  Refusal { message: "{end.device} has no port {end.port + 1}" }
+}
+
 fn socket_text(socket: Socket) -> Text {
   match socket {
     :outlet(strip, outlet) => "outlet {outlet + 1} of {strip}"
     :port(end) => port_text(end)
   }
 }
-
-fn port_text(end: End) -> Text { "port {end.port + 1} of {end.device}" }

@@ -91,6 +91,9 @@ pub fn line_for(entry: Entry) -> Text {
   }
 }
 
+// A port, as a message names it.
+pub fn port_text(end: End) -> Text { "port {end.port + 1} of {end.device}" }
+
 pub fn record_of(room: Room, plan: Plan) -> Text {
   write_parts(room, plan, parts_of(room, plan, :everything))
 }

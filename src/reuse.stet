@@ -1,5 +1,5 @@
 // Matches new cords and cables with those that are taken out, so that they needn't be bought.
-import ./keeping
+import ./directories { Directory }
 import ./products { Product }
 import ./records { CordEntry, End, Entry }
 import ./rooms { Room }
@@ -57,50 +57,34 @@ spec fn was_in_port(room: Room, end: End, connector: Text) -> Bool {
   }
 }
 
-// A line that names no connector is taken to have that of a socket which the cord or cable comes
-// out of. If the room no longer has one, there's no telling what it fits, and it gets none.
 fn old_products(room: Room, taken_out: [Entry]) -> List<Product?> {
   claim result.size == taken_out.size
   claim every at, found in result {
     if found is some(product) { was_used_as(room, taken_out[at], product) }
   }
 
-  strips = keeping.ids_by_name(room.strips.map(strip => strip.name))
-  devices = keeping.ids_by_name(room.devices.map(device => device.name))
-  taken_out.map(entry => old_product(room, strips, devices, entry))
+  directory = Directory(room)
+  taken_out.map(entry => old_product(directory, entry))
 }
 
-fn old_product(
-  room: Room,
-  strips: Map<Text, Size>,
-  devices: Map<Text, Size>,
-  entry: Entry,
-) -> Product? {
-  proved require every name, id in strips { id < room.strips.size and room.strips[id].name == name }
-  proved require every name, id in devices {
-    id < room.devices.size and room.devices[id].name == name
-  }
-
-  claim if result is some(product) { was_used_as(room, entry, product) }
+// A line that names no connector is taken to have that of a socket which the cord or cable comes
+// out of. If the room no longer has one, there's no telling what it fits, and it gets none.
+fn old_product(directory: Directory, entry: Entry) -> Product? {
+  claim if result is some(product) { was_used_as(directory.room, entry, product) }
 
   match entry {
     :mounted(_) => none
     :cord(cord) => {
-      connector =
-        cord.plug else try room.strips[try strips.get(cord.strip)].outlets.get(cord.outlet)
+      connector = cord.plug else try directory.outlet_connector(cord.strip, cord.outlet)
       Product { purpose: :power, connector, length: cord.length }
     }
     :cable(cable) => {
       connector = cable.connector
-        else connector_at(room, devices, cable.from)
-        else try connector_at(room, devices, cable.to)
+        else directory.port_connector(cable.from)
+        else try directory.port_connector(cable.to)
       Product { purpose: :network, connector, length: cable.length }
     }
   }
-}
-
-fn connector_at(room: Room, devices: Map<Text, Size>, end: End) -> Text? {
-  room.devices[try devices.get(end.device)].ports.get(end.port)
 }
 
 // Gives each need in turn the position of the first spare like it that's still free.

@@ -1,3 +1,4 @@
+import ./keeping
 import ./planner
 import ./samples { room_with }
 import ./shopping { Sourcing }
