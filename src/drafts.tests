@@ -1,5 +1,5 @@
+import ./hookups { hookups_for }
 import ./samples { room_with }
-import ./screening
 
 const room = Room {
   ..room_with("""
@@ -24,7 +24,7 @@ const room = Room {
 type OneOfThree = Int where 0 <= it < 3
 
 fn choice(rack: OneOfThree, rank: Int = 0, floor: Int = 1) -> Choice {
-  Choice { rack, hookup: screening.hookups(room, room.devices[0], rack)[0], rank, floor }
+  Choice { rack, hookup: hookups_for(room, room.devices[0], rack)[0], rank, floor }
 }
 
 fn faults_in(racks: [OneOfThree]) -> List<Text> {

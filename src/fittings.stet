@@ -1,9 +1,9 @@
 // Fits out one rack from the search's choices: stacks its devices, plugs them in and scores it.
+import ./hookups { Hookup }
 import ./lengths
 import ./plans { Cord, Placement }
 import ./rooms { DeviceId, RackId, Room, Spot, StripId }
 import ./scores { Fault, Score }
-import ./screening { Hookup }
 import ./sockets { Outlet }
 import ./stacking
 

@@ -1,5 +1,5 @@
+import ./hookups { Hookup }
 import ./samples { room_with }
-import ./screening { Hookup }
 
 test "a heavy device drops past a lighter one that has to stay where it is" {
   room = room_with("""

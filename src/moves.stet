@@ -3,8 +3,8 @@ import random
 import ./drafts { Change, Draft }
 import ./fittings { Choice }
 import ./grouping
+import ./hookups { Hookup, hookups_for }
 import ./rooms { DeviceId, RackId, Room }
-import ./screening { Hookup }
 
 pub type Move =
   | relocate    // a device goes to another rack
@@ -26,8 +26,7 @@ pub type Mover {
 
 // The room must have passed screening, so that every device suits some rack.
 pub fn Mover.new(room: Room, seed: Int) -> Mover {
-  hookups =
-    room.devices.map(device => room.rack_ids().map(rack => screening.hookups(room, device, rack)))
+  hookups = room.devices.map(device => room.rack_ids().map(rack => hookups_for(room, device, rack)))
   racks_for = hookups.map(by_rack => room.rack_ids().filter(rack => not by_rack[rack].is_empty()))
   var natural_ranks = List.filled(room.devices.size, 0)
   for rank, id in room.device_ids().sorted_by(each => -room.devices[each].weight) {

@@ -1,8 +1,8 @@
 // Random rooms for the other tests, and the files that describe them. Most have a layout, and many
 // have a limit that gets in its way.
 import random { Rng }
-import ./rooms { Cabling, Device, Feed, Link, Pair, Pin, Point, Rack, Room, Strip, Tray }
 import ./measures
+import ./rooms { Cabling, Device, Feed, Link, Pair, Pin, Point, Rack, Room, Strip, Tray }
 import ./samples
 
 const plugs: List<Text> = ["C13", "C13", "C19"]

@@ -1,63 +1,10 @@
 // What can be ruled out without a search: racks that don't suit a device, and rooms that can't
 // work.
 import ./conflicts
+import ./hookups { can_mount, rack_suits }
 import ./measures { weight_text }
 import ./needs
-import ./rooms { Device, Feed, RackId, Room, StripId }
-
-// The strips that a device is plugged into.
-pub data Hookup { a: StripId? = none, b: StripId? = none }
-
-pub fn Hookup.on(self, feed: Feed) -> StripId? {
-  match feed {
-    :a => @a
-    :b => @b
-  }
-}
-
-pub fn Hookup.only_feed(self) -> Feed? {
-  match (@a, @b) {
-    (some(_), none) => :a
-    (none, some(_)) => :b
-    (none, none) | (some(_), some(_)) => none
-  }
-}
-
-// The ways to power a device in a rack that's otherwise empty. There are none if it can't go there.
-pub fn hookups(room: Room, device: Device, rack: RackId) -> List<Hookup> {
-  claim if needs.is_home(room, device, rack) { not result.is_empty() }
-
-  if not can_mount(room, device, rack) { return [] }
-  on_a = usable_strips(room, device, rack, :a)
-  on_b = usable_strips(room, device, rack, :b)
-  match device.supplies {
-    0 => [Hookup {}]
-    1 => on_a.map(a => Hookup { a }) + on_b.map(b => Hookup { b })
-    2 => on_a.flat_map(a => on_b.map(b => Hookup { a, b }))
-  }
-}
-
-fn can_mount(room: Room, device: Device, id: RackId) -> Bool {
-  rack = room.racks[id]
-  if device.fixed_rack() is some(fixed) and fixed != id { return false }
-  if rack.max_weight is some(limit) and device.weight > limit { return false }
-  device.height <= rack.height
-}
-
-// A kept cord ties its supply to its strip, and only leaves a choice to a second supply.
-fn usable_strips(room: Room, device: Device, rack: RackId, feed: Feed) -> List<StripId> {
-  claim if needs.can_feed(room, device, rack, feed) { not result.is_empty() }
-
-  room.strips_in(rack).filter(id => {
-    strip = room.strips[id]
-    strip.feed == feed
-      and strip.capacity >= device.power
-      and strip.outlets.has(device.plug)
-      and device.kept_cords.all(
-        cord => cord.strip == id or (device.supplies == 2 and room.strips[cord.strip].feed != feed)
-      )
-  })
-}
+import ./rooms { Device, Feed, Room }
 
 // Reasons why no layout can exist. A room that has none may still turn out to be impossible.
 pub fn obstacles(room: Room) -> List<Text> {
@@ -80,11 +27,7 @@ fn homeless_devices(room: Room) -> List<Text> {
   for id, device in room.devices {
     // If its kept place or cords are at fault, its rack shouldn't get the blame.
     if not conflicts.of_device(room, id).is_empty() { continue }
-
-    // Nor should it if a kept cord ties the device to a weak strip, which is a conflict too. Ports
-    // play no part here, and there may be millions to copy.
-    unplugged = Device { ..device, kept_cords: [], ports: [] }
-    if room.rack_ids().all(rack => hookups(room, unplugged, rack).is_empty()) {
+    if not room.rack_ids().any(rack => rack_suits(room, device, rack)) {
       found.push("{device.name} {why_homeless(room, device)}")
     }
   }

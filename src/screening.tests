@@ -1,3 +1,4 @@
+import ./hookups { Hookup, hookups_for }
 import ./samples { room_with, with_kept }
 
 const one_rack = """
@@ -19,8 +20,8 @@ test "a device may use any strip that has its plug and its watts" {
   room = room_with(
     "{one_rack}\ndevice x {small} power=100W supplies=2\ndevice y {small} power=101W supplies=1"
   )
-  expect hookups(room, room.devices[0], 0) == [Hookup { a: 0, b: 2 }, Hookup { a: 1, b: 2 }]
-  expect hookups(room, room.devices[1], 0) == [Hookup { a: 0 }, Hookup { b: 2 }]
+  expect hookups_for(room, room.devices[0], 0) == [Hookup { a: 0, b: 2 }, Hookup { a: 1, b: 2 }]
+  expect hookups_for(room, room.devices[1], 0) == [Hookup { a: 0 }, Hookup { b: 2 }]
   expect obstacles(room).is_empty()
 }
 
@@ -179,5 +180,5 @@ test "a rack is said to need an outlet exactly if it does, whichever cords are k
   // The search is never left with a device that it can't plug in.
   expect is_blamed
     or not conflicts.found_in(room).is_empty()
-    or not hookups(room, room.devices[0], 0).is_empty()
+    or not hookups_for(room, room.devices[0], 0).is_empty()
 }

@@ -1,9 +1,9 @@
 // What holds two devices together or apart: the cables between them, or being a redundant pair.
+import ./hookups { Hookup }
 import ./lengths
 import ./rooms { DeviceId, Pair, Room, Spot }
 import ./routes { Routes }
 import ./scores { Fault, Score }
-import ./screening { Hookup }
 
 pub type Tie { pub readonly from: DeviceId, pub readonly to: DeviceId, kind: Kind }
 
