@@ -198,7 +198,7 @@ again just before saving, but another program could still write to it in between
 **Also proved:**
 
 - The planner only decides that "no layout is possible" if no plan at all would pass the check
-  (src/needs.stet and src/kept_needs.stet). The reasons that it lists are only tested, and so is
+  (src/room_needs.stet and src/kept_needs.stet). The reasons that it lists are only tested, and so is
   that the check asks for no more than the rules above.
 - The planner always decides so if both halves of a pair are pinned to one rack. A kept device
   counts as pinned to the rack that it's in.

@@ -1,5 +1,5 @@
 // Which racks suit a device, and the ways that it can be plugged in there.
-import ./needs
+import ./room_needs
 import ./rooms { Device, Feed, RackId, Room, Strip, StripId }
 
 // The strips that a device is plugged into.
@@ -22,7 +22,7 @@ pub fn Hookup.only_feed(self) -> Feed? {
 
 // The ways to power a device in a rack that's otherwise empty. There are none if it can't go there.
 pub fn hookups_for(room: Room, device: Device, rack: RackId) -> List<Hookup> {
-  claim if needs.is_home(room, device, rack) { not result.is_empty() }
+  claim if room_needs.is_home(room, device, rack) { not result.is_empty() }
 
   if not can_mount(room, device, rack) { return [] }
   on_a = usable_strips(room, device, rack, :a)
@@ -36,7 +36,7 @@ pub fn hookups_for(room: Room, device: Device, rack: RackId) -> List<Hookup> {
 
 // Whether the rack could hold and power the device, whichever strips its kept cords are on.
 pub fn rack_suits(room: Room, device: Device, rack: RackId) -> Bool {
-  claim if needs.is_home(room, device, rack) { result }
+  claim if room_needs.is_home(room, device, rack) { result }
 
   if not can_mount(room, device, rack) { return false }
   on_a = room.strips.any(strip => can_power(strip, device, rack, :a))
@@ -60,7 +60,7 @@ fn can_power(strip: Strip, device: Device, rack: RackId, feed: Feed) -> Bool {
 
 // A kept cord ties its supply to its strip, and only leaves a choice to a second supply.
 fn usable_strips(room: Room, device: Device, rack: RackId, feed: Feed) -> List<StripId> {
-  claim if needs.can_feed(room, device, rack, feed) { not result.is_empty() }
+  claim if room_needs.can_feed(room, device, rack, feed) { not result.is_empty() }
 
   room.strips_in(rack).filter(id => {
     can_power(room.strips[id], device, rack, feed)

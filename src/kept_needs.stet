@@ -1,5 +1,5 @@
-// What the kept things need if they're to stay. The conflicts module claims to refuse only a room
-// that lacks one of these, and they're proved here of every room that has a safe plan.
+// What the kept things need if they're to stay. kept_screening claims to refuse only a room that
+// lacks one of these, and they're proved here of every room that has a safe plan.
 import ./lengths
 import ./plans { Cord, Plan }
 import ./promises

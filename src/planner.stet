@@ -1,13 +1,13 @@
 // Makes a plan for a room: the search proposes one, and the safety check decides.
-import ./conflicts
 import ./drafts { Draft }
 import ./kept_needs
+import ./kept_screening
 import ./lengths
-import ./needs
 import ./plans { Cable, Plan }
+import ./room_needs
+import ./room_screening
 import ./rooms { LinkId, Room }
 import ./safety
-import ./screening
 import ./search { Effort }
 import ./sockets
 
@@ -26,18 +26,18 @@ pub fn plan_room(room: Room, seed: Int = 1, effort: Effort = 1) -> Plan {
   }
 
   // Nobody is told to search for longer when the pins keep a pair together.
-  claim if not needs.has_separable_pairs(room) { fails NoPlan.impossible(_) }
+  claim if not room_needs.has_separable_pairs(room) { fails NoPlan.impossible(_) }
 
   prove every any_plan: Plan {
     if safety.is_safe(room, any_plan) returns true {
-      needs.has_all(room) and kept_needs.has_all(room)
+      room_needs.has_all(room) and kept_needs.has_all(room)
     }
   } by {
-    needs.a_safe_plan_needs_all(room, any_plan)
+    room_needs.a_safe_plan_needs_all(room, any_plan)
     kept_needs.a_safe_plan_needs_all(room, any_plan)
   }
 
-  obstacles = conflicts.found_in(room) + screening.obstacles(room)
+  obstacles = kept_screening.obstacles(room) + room_screening.obstacles(room)
   if not obstacles.is_empty() { fail NoPlan.impossible(obstacles) }
   draft = search.best_draft(room, seed, effort)
   faults = draft.faults()

@@ -1,6 +1,6 @@
-// The rules that what's kept breaks by itself, which no search could mend. Kept devices that share
-// a unit, or a pair that shares a rack, are left to screening, which treats them as pinned. A
-// record in which two things share a socket is refused before it gets here.
+// Finds the rules that what's kept breaks by itself, which no search could mend. Its claims use the
+// terms of kept_needs. Kept devices that share a unit, or a pair that shares a rack, are left to
+// room_screening. A record in which two things share a socket is refused before it gets here.
 import ./kept_needs
 import ./lengths
 import ./measures { length_text, weight_text }
@@ -8,7 +8,7 @@ import ./plans { Cord }
 import ./records { End, port_text }
 import ./rooms { Device, DeviceId, Feed, LinkId, Point, Room, Spot }
 
-pub fn found_in(room: Room) -> List<Text> {
+pub fn obstacles(room: Room) -> List<Text> {
   claim if kept_needs.has_all(room) { result.is_empty() }
 
   var found = List<Text>()

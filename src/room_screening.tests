@@ -174,11 +174,11 @@ test "a rack is said to need an outlet exactly if it does, whichever cords are k
 
   room = with_kept(room_with(lines.join("\n")), record.join("\n"))
   is_blamed = obstacles(room).any(reason => reason.contains("needs a C13 outlet"))
-  cords_are_wrong = not conflicts.of_device(room, 0).is_empty()
+  cords_are_wrong = not kept_screening.of_device(room, 0).is_empty()
   expect is_blamed == (good_feeds.size < supplies and not cords_are_wrong)
 
   // The search is never left with a device that it can't plug in.
   expect is_blamed
-    or not conflicts.found_in(room).is_empty()
+    or not kept_screening.obstacles(room).is_empty()
     or not hookups_for(room, room.devices[0], 0).is_empty()
 }

@@ -1,5 +1,5 @@
-// What a room needs if it's to have any layout. Screening claims to refuse only a room that lacks
-// one of these, and they're proved here of every room that has a safe plan.
+// What a room needs if it's to have any layout. room_screening claims to refuse only a room that
+// lacks one of these, and they're proved here of every room that has a safe plan.
 import ./packing
 import ./plans { Plan }
 import ./rooms { Device, DeviceId, Feed, Link, RackId, Room }
@@ -7,7 +7,7 @@ import ./safety { is_on_port, is_safe }
 
 pub spec fn has_all(room: Room) -> Bool {
   has_homes(room)
-    and has_separate_pins(room)
+    and has_separate_fixed_spots(room)
     and has_separable_pairs(room)
     and has_space(room)
     and has_power(room)
@@ -20,7 +20,7 @@ pub proof fn a_safe_plan_needs_all(room: Room, plan: Plan) {
   claim has_all(room)
 
   homes_are_needed(room, plan)
-  separate_pins_are_needed(room, plan)
+  separate_fixed_spots_are_needed(room, plan)
   space_is_needed(room, plan)
   power_is_needed(room, plan)
   ports_are_needed(room, plan)
@@ -75,13 +75,13 @@ proof fn a_cord_can_feed(room: Room, plan: Plan, id: DeviceId, feed: Feed) {
   }
 }
 
-pub spec fn has_separate_pins(room: Room) -> Bool {
+pub spec fn has_separate_fixed_spots(room: Room) -> Bool {
   every id, device in room.devices {
-    every other in 0..id { not pins_clash(device, room.devices[other]) }
+    every other in 0..id { not fixed_spots_clash(device, room.devices[other]) }
   }
 }
 
-spec fn pins_clash(one: Device, other: Device) -> Bool {
+spec fn fixed_spots_clash(one: Device, other: Device) -> Bool {
   held_rack(one) == held_rack(other)
     and held_units(one) is some(first)
     and held_units(other) is some(second)
@@ -101,9 +101,9 @@ spec fn held_units(device: Device) -> (Int, Int)? {
   (bottom, bottom + device.height - 1)
 }
 
-proof fn separate_pins_are_needed(room: Room, plan: Plan) {
+proof fn separate_fixed_spots_are_needed(room: Room, plan: Plan) {
   require is_safe(room, plan)
-  claim has_separate_pins(room)
+  claim has_separate_fixed_spots(room)
 }
 
 // No rack is the one that both halves of a pair are pinned to.

@@ -1,19 +1,19 @@
-// What can be ruled out without a search: racks that don't suit a device, and rooms that can't
-// work.
-import ./conflicts
+// Finds, without a search, what rules out any layout of the room. Its claims use the terms of
+// room_needs. A device is "fixed" in a rack or a spot if it's either pinned or kept there.
 import ./hookups { can_mount, rack_suits }
+import ./kept_screening
 import ./measures { weight_text }
-import ./needs
+import ./room_needs
 import ./rooms { Device, Feed, Room }
 
 // Reasons why no layout can exist. A room that has none may still turn out to be impossible.
 pub fn obstacles(room: Room) -> List<Text> {
-  claim if needs.has_all(room) { result.is_empty() }
-  claim if result.is_empty() { needs.has_separable_pairs(room) }
+  claim if room_needs.has_all(room) { result.is_empty() }
+  claim if result.is_empty() { room_needs.has_separable_pairs(room) }
 
   homeless_devices(room)
-    + clashing_pins(room)
-    + pairs_pinned_together(room)
+    + devices_fixed_in_one_unit(room)
+    + pairs_fixed_in_one_rack(room)
     + space_shortages(room)
     + power_shortages(room)
     + port_shortages(room)
@@ -21,12 +21,12 @@ pub fn obstacles(room: Room) -> List<Text> {
 }
 
 fn homeless_devices(room: Room) -> List<Text> {
-  claim if needs.has_homes(room) { result.is_empty() }
+  claim if room_needs.has_homes(room) { result.is_empty() }
 
   var found = List<Text>()
   for id, device in room.devices {
     // If its kept place or cords are at fault, its rack shouldn't get the blame.
-    if not conflicts.of_device(room, id).is_empty() { continue }
+    if not kept_screening.of_device(room, id).is_empty() { continue }
     if not room.rack_ids().any(rack => rack_suits(room, device, rack)) {
       found.push("{device.name} {why_homeless(room, device)}")
     }
@@ -49,8 +49,8 @@ fn why_homeless(room: Room, device: Device) -> Text {
   }
 }
 
-fn clashing_pins(room: Room) -> List<Text> {
-  claim if needs.has_separate_pins(room) { result.is_empty() }
+fn devices_fixed_in_one_unit(room: Room) -> List<Text> {
+  claim if room_needs.has_separate_fixed_spots(room) { result.is_empty() }
 
   var found = List<Text>()
   for id, device in room.devices {
@@ -68,8 +68,8 @@ fn clashing_pins(room: Room) -> List<Text> {
   found
 }
 
-fn pairs_pinned_together(room: Room) -> List<Text> {
-  claim result.is_empty() == needs.has_separable_pairs(room)
+fn pairs_fixed_in_one_rack(room: Room) -> List<Text> {
+  claim result.is_empty() == room_needs.has_separable_pairs(room)
 
   var found = List<Text>()
   for pair in room.pairs {
@@ -88,7 +88,7 @@ fn both_held(one: Device, other: Device) -> Text {
 }
 
 fn space_shortages(room: Room) -> List<Text> {
-  claim if needs.has_space(room) { result.is_empty() }
+  claim if room_needs.has_space(room) { result.is_empty() }
 
   var found = List<Text>()
   needed = room.devices.sum(device => device.height)
@@ -105,7 +105,7 @@ fn space_shortages(room: Room) -> List<Text> {
 }
 
 fn power_shortages(room: Room) -> List<Text> {
-  claim if needs.has_power(room) { result.is_empty() }
+  claim if room_needs.has_power(room) { result.is_empty() }
 
   var found = List<Text>()
   dual = room.devices.sum(device => if device.supplies == 2 { device.power } else { 0 })
@@ -126,12 +126,12 @@ fn power_shortages(room: Room) -> List<Text> {
 }
 
 fn port_shortages(room: Room) -> List<Text> {
-  claim if needs.has_ports(room) { result.is_empty() }
+  claim if room_needs.has_ports(room) { result.is_empty() }
 
   var wanted = Map<(rooms.DeviceId, Text), Int>(), found = List<Text>()
   for at, link in room.links {
     invariant every key: (rooms.DeviceId, Text) {
-      (wanted.get(key) else 0) == needs.ends_at(room.links[..at], key.0, key.1)
+      (wanted.get(key) else 0) == room_needs.ends_at(room.links[..at], key.0, key.1)
     }
 
     wanted.increment((link.from, link.connector))
@@ -150,7 +150,7 @@ fn port_shortages(room: Room) -> List<Text> {
 }
 
 fn missing_stock(room: Room) -> List<Text> {
-  claim if needs.has_stock(room) { result.is_empty() }
+  claim if room_needs.has_stock(room) { result.is_empty() }
 
   var connectors = Set<Text>()
   for id, link in room.links {
@@ -158,9 +158,9 @@ fn missing_stock(room: Room) -> List<Text> {
   }
 
   for device in room.devices {
-    invariant if needs.has_stock(room) {
+    invariant if room_needs.has_stock(room) {
       every connector: Text {
-        if connectors.has(connector) { needs.is_sold(room, connector) }
+        if connectors.has(connector) { room_needs.is_sold(room, connector) }
       }
     }
 
