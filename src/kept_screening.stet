@@ -8,24 +8,35 @@ import ./plans { Cord }
 import ./records { End, port_text }
 import ./rooms { Device, DeviceId, Feed, LinkId, Point, Room, Spot }
 
-pub fn obstacles(room: Room) -> List<Text> {
-  claim if kept_needs.has_all(room) { result.is_empty() }
+pub data Findings {
+  obstacles: List<Text>,
+  faulty_devices: Set<DeviceId>,  // those whose own place or cords are among the obstacles
+}
 
-  var found = List<Text>()
-  for id in 0..room.devices.size { found += of_device(room, id) }
+pub fn screen(room: Room) -> Findings {
+  claim if kept_needs.has_all(room) { result.obstacles.is_empty() }
+
+  var found = List<Text>(), faulty_devices = Set<DeviceId>()
+  for id in 0..room.devices.size {
+    conflicts = of_device(room, id)
+    if not conflicts.is_empty() { faulty_devices.add(id) }
+    found += conflicts
+  }
+
   for id in 0..room.links.size {
     if of_cable(room, id) is some(conflict) { found.push(conflict) }
   }
 
-  found
+  obstacles = found
     + overweight_racks(room)
     + overloaded_strips(room)
     + overloaded_feeds(room)
     + pairs_on_one_feed(room)
+  Findings { obstacles, faulty_devices }
 }
 
 // What's wrong with its own place and cords.
-pub fn of_device(room: Room, id: DeviceId) -> List<Text> {
+fn of_device(room: Room, id: DeviceId) -> List<Text> {
   claim if kept_needs.device_can_stay(room, room.devices[id]) { result.is_empty() }
 
   device = room.devices[id]

@@ -37,7 +37,8 @@ pub fn plan_room(room: Room, seed: Int = 1, effort: Effort = 1) -> Plan {
     kept_needs.a_safe_plan_needs_all(room, any_plan)
   }
 
-  obstacles = kept_screening.obstacles(room) + room_screening.obstacles(room)
+  kept = kept_screening.screen(room)
+  obstacles = kept.obstacles + room_screening.obstacles(room, kept.faulty_devices)
   if not obstacles.is_empty() { fail NoPlan.impossible(obstacles) }
   draft = search.best_draft(room, seed, effort)
   faults = draft.faults()

@@ -1,17 +1,17 @@
 // Finds, without a search, what rules out any layout of the room. Its claims use the terms of
 // room_needs. A device is "fixed" in a rack or a spot if it's either pinned or kept there.
 import ./hookups { can_mount, rack_suits }
-import ./kept_screening
 import ./measures { weight_text }
 import ./room_needs
-import ./rooms { Device, Feed, Room }
+import ./rooms { Device, DeviceId, Feed, Room }
 
 // Reasons why no layout can exist. A room that has none may still turn out to be impossible.
-pub fn obstacles(room: Room) -> List<Text> {
+// `faulty_devices` are those whose kept place or cords are at fault, so their racks aren't blamed.
+pub fn obstacles(room: Room, faulty_devices: Set<DeviceId> = Set()) -> List<Text> {
   claim if room_needs.has_all(room) { result.is_empty() }
   claim if result.is_empty() { room_needs.has_separable_pairs(room) }
 
-  homeless_devices(room)
+  homeless_devices(room, faulty_devices)
     + devices_fixed_in_one_unit(room)
     + pairs_fixed_in_one_rack(room)
     + space_shortages(room)
@@ -20,13 +20,12 @@ pub fn obstacles(room: Room) -> List<Text> {
     + missing_stock(room)
 }
 
-fn homeless_devices(room: Room) -> List<Text> {
+fn homeless_devices(room: Room, excused: Set<DeviceId> = Set()) -> List<Text> {
   claim if room_needs.has_homes(room) { result.is_empty() }
 
   var found = List<Text>()
   for id, device in room.devices {
-    // If its kept place or cords are at fault, its rack shouldn't get the blame.
-    if not kept_screening.of_device(room, id).is_empty() { continue }
+    if excused.has(id) { continue }
     if not room.rack_ids().any(rack => rack_suits(room, device, rack)) {
       found.push("{device.name} {why_homeless(room, device)}")
     }
@@ -128,9 +127,9 @@ fn power_shortages(room: Room) -> List<Text> {
 fn port_shortages(room: Room) -> List<Text> {
   claim if room_needs.has_ports(room) { result.is_empty() }
 
-  var wanted = Map<(rooms.DeviceId, Text), Int>(), found = List<Text>()
+  var wanted = Map<(DeviceId, Text), Int>(), found = List<Text>()
   for at, link in room.links {
-    invariant every key: (rooms.DeviceId, Text) {
+    invariant every key: (DeviceId, Text) {
       (wanted.get(key) else 0) == room_needs.ends_at(room.links[..at], key.0, key.1)
     }
 

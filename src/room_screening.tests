@@ -1,4 +1,5 @@
 import ./hookups { Hookup, hookups_for }
+import ./kept_screening
 import ./samples { room_with, with_kept }
 
 const one_rack = """
@@ -133,7 +134,8 @@ test "a room that's exactly at a limit isn't refused" {
 }
 
 fn obstacles_around(record: Str, lines: [Str]) -> List<Text> {
-  obstacles(with_kept(room_with("{one_rack}\n{lines.join("\n")}"), record))
+  room = with_kept(room_with("{one_rack}\n{lines.join("\n")}"), record)
+  obstacles(room, kept_screening.screen(room).faulty_devices)
 }
 
 test "a kept device clashes with a kept or a pinned one, and isn't said to be pinned" {
@@ -160,6 +162,7 @@ test "a rack is said to need an outlet exactly if it does, whichever cords are k
   supplies = each(1, 2)
   var lines: List<Text> = ["rack R height=1U rise=0m", "stock C13 2m"]
   var record: List<Text> = ["mounted x rack=R at=1"], good_feeds = Set<Text>()
+  var used_outlets = List<Text>()
   lines.push("device x {small} power=5W supplies={supplies}")
   for feed in ["A", "B"] {
     kept = each(none, 1, 2)
@@ -168,17 +171,22 @@ test "a rack is said to need an outlet exactly if it does, whichever cords are k
       name = "{feed}{number}"
       lines.push("strip {name} rack=R feed={feed} capacity={watts}W outlets=1x{connector}")
       if watts == 5 and connector == "C13" { good_feeds.add(feed) }
-      if kept == number { record.push("cord x strip={name} outlet=1 length=2m") }
+      if kept == number {
+        record.push("cord x strip={name} outlet=1 length=2m")
+        used_outlets.push(connector)
+      }
     }
   }
 
   room = with_kept(room_with(lines.join("\n")), record.join("\n"))
-  is_blamed = obstacles(room).any(reason => reason.contains("needs a C13 outlet"))
-  cords_are_wrong = not kept_screening.of_device(room, 0).is_empty()
+  findings = kept_screening.screen(room)
+  is_blamed =
+    obstacles(room, findings.faulty_devices).any(reason => reason.contains("needs a C13 outlet"))
+  cords_are_wrong = used_outlets.size > supplies or used_outlets.has("C19")
   expect is_blamed == (good_feeds.size < supplies and not cords_are_wrong)
 
   // The search is never left with a device that it can't plug in.
   expect is_blamed
-    or not kept_screening.obstacles(room).is_empty()
+    or not findings.obstacles.is_empty()
     or not hookups_for(room, room.devices[0], 0).is_empty()
 }
