@@ -1,13 +1,16 @@
 // The command: reads a room file, and prints its plan or the reasons why there's none.
 import cli
 import io
-import ./keeping
-import ./planner { NoPlan }
+import ./failures { Failure }
+import ./keeping { Refit }
+import ./planner
 import ./promises  // Nothing calls these, but importing them has them proved with the program.
 import ./reader
 import ./records
 import ./report { Changes }
+import ./rooms { Room }
 import ./safety
+import ./saving
 import ./search { Effort }
 import ./statements { Mistake }
 
@@ -27,15 +30,12 @@ Options is cli.Cli { file as "FILE", keep as "--keep FILE", save as "--save FILE
 
 const command = "rack-layout"
 
-// Saving to one of these adds to the program's own output, even if that goes to a file.
-const own_outputs: List<Text> = ["/dev/stdout", "/dev/stderr", "/dev/fd/1", "/dev/fd/2"]
-
 // No file is saved over unless what it last held was read as a record, and none is changed
 // otherwise.
 claim never uses files except [files.read, io.save]
 
 claim before io.save(path, _, _) {
-  own_outputs.has(path.display())
+  saving.own_outputs.has(path.display())
     or (last io.stat(looked_at) returned found and looked_at == path and found?.kind != :file)
     or (last io.read_text(from, _) returned held
       and from == path
@@ -86,54 +86,36 @@ fn main() -> u8 {
   }
 
   options = cli.read<Options>(command) catch e { return cli.report(e) }
-  for option in ["--keep", "--save"] {
-    if times_given(option) > 1 { return complain(2, "{option} is given twice") }
-  }
-
-  if options.reuse and options.keep is none { return complain(2, "--reuse needs --keep") }
-  if would_replace_room(options) { return complain(2, "--save names the room file") }
-  bytes = io.reader_or_stdin(options.file?.path()).read_all() catch e { return complain(2, "{e}") }
-  text = bytes.utf8() else return complain(2, "the room file isn't UTF-8 text")
-  var room = reader.read_room(text) catch mistake { return complain(2, mistake_text(mistake)) }
-  var changes: Changes? = none
-  if options.keep is some(file) {
-    record = io.read_text(file.path()) catch e { return complain(2, "{e}") }
-    refit = keeping.keep(room, record) catch mistake {
-      return complain(2, "{file.setting()} {mistake_text(mistake)}")
-    }
-
-    room = refit.room
-    changes = Changes { taken_out: refit.taken_out, is_reusing: options.reuse }
-  }
-
-  // A path that can't be looked at is reported when it's time to save.
-  if options.save is some(file) and not (may_save_to(file.path()) catch _ { true }) {
-    return complain(2, "{file.setting()} isn't a record")
-  }
-
-  plan = planner.plan_room(room, options.seed, options.effort) catch why {
-    return complain(1, no_plan_text(why))
-  }
-
-  io.with_stdout(add => add(report.render(room, plan, changes))) catch e {
-    return complain(3, "the output is incomplete: {e}")
-  }
-
-  // This comes last, or the record could get ahead of a plan that nobody saw.
-  if options.save is some(file) {
-    {
-      // Something else may have been put there during a long search.
-      if not may_save_to(file.path()) {
-        return complain(3, "the record wasn't saved: {file.setting()} isn't a record")
-      }
-
-      io.save(file.path(), records.record_of(room, plan))
-    } catch e {
-      return complain(3, "the record wasn't saved: {e}")
-    }
+  run(options) catch failure {
+    io.print_error("{command}: {failure.message()}")
+    return failure.exit_code()
   }
 
   0
+}
+
+fn run(options: Options) {
+  claim if succeeds and (options.keep is not none or options.reuse) { keeping.keep returned _ }
+  claim if succeeds and options.save is not none { io.save returned _ }
+
+  check_options(options)
+  if options.save is some(file) { saving.refuse_room_file(file, options.file) }
+  job = read_job(options)
+  if options.save is some(file) { saving.refuse_non_record(file) }
+  plan = planner.plan_room(job.room, options.seed, options.effort) catch why {
+    fail Failure.no_plan(why)
+  }
+
+  print(report.render(job.room, plan, job.changes))
+  if options.save is some(file) { saving.save_record(file, job.room, plan) }
+}
+
+fn check_options(options: Options) {
+  for option in ["--keep", "--save"] {
+    if times_given(option) > 1 { fail Failure.bad_input("{option} is given twice") }
+  }
+
+  if options.reuse and options.keep is none { fail Failure.bad_input("--reuse needs --keep") }
 }
 
 // `cli.read` uses an option's last value. Its `reject_repeats` would refuse a second --seed too,
@@ -144,37 +126,36 @@ fn times_given(option: Str) -> Int {
   words[..end].count(word => word.cut('=').0 == option)
 }
 
-fn would_replace_room(options: Options) -> Bool {
-  room = options.file?.path() else return false
-  record = options.save?.path() else return false
+// The room to plan. With --keep, what stays is marked in it, and there are changes to report.
+type Job { room: Room, changes: Changes? = none }
 
-  // A path that can't be looked at is reported when it's read or written.
-  io.is_same_file(room, record) catch _ { false }
+fn read_job(options: Options) -> Job {
+  room = read_room_file(options.file)
+  file = options.keep else return Job { room }
+  refit = keep_record_file(room, file)
+  changes = Changes { taken_out: refit.taken_out, is_reusing: options.reuse }
+  Job { room: refit.room, changes }
 }
 
-// Whether saving would lose nothing but a record. What isn't a plain file is left to `io.save`,
-// which refuses a folder or a named pipe. Reading a pipe could wait forever.
-fn may_save_to(path: Path) -> Bool {
-  if own_outputs.has(path.display()) or io.stat(path)?.kind != :file { return true }
-  _ = records.read_record(io.read_text(path)) catch _ { return false }
-  true
+fn read_room_file(file: cli.FileOrDash?) -> Room {
+  bytes = io.reader_or_stdin(file?.path()).read_all() catch e { fail Failure.bad_input("{e}") }
+  text = bytes.utf8() else fail Failure.bad_input("the room file isn't UTF-8 text")
+  reader.read_room(text) catch mistake { fail Failure.bad_input(mistake_text(mistake)) }
+}
+
+fn keep_record_file(room: Room, file: cli.File) -> Refit {
+  record = io.read_text(file.path()) catch e { fail Failure.bad_input("{e}") }
+  keeping.keep(room, record) catch mistake {
+    fail Failure.bad_input("{file.setting()} {mistake_text(mistake)}")
+  }
 }
 
 fn mistake_text(mistake: Mistake) -> Text {
   if mistake.line is some(line) { "line {line}: {mistake.message}" } else { mistake.message }
 }
 
-fn no_plan_text(why: NoPlan) -> Text {
-  match why {
-    :impossible(obstacles) => "no layout is possible:\n{bullets(obstacles)}"
-    :not_found(faults) => "no layout was found. In the closest attempt:\n{bullets(faults)}\n"
-      + "Ease one of those limits, or search for longer with --effort."
+fn print(text: Str) {
+  io.with_stdout(add => add(text)) catch e {
+    fail Failure.not_written("the output is incomplete: {e}")
   }
-}
-
-fn bullets(items: [Text]) -> Text { items.map(item => "  - {item}").join("\n") }
-
-fn complain(exit_code: u8, message: Str) -> u8 {
-  io.print_error("{command}: {message}")
-  exit_code
 }
