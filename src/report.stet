@@ -44,8 +44,14 @@ fn section(title: Str, body: Str) -> Text {
   "{title}\n{"=".repeat(title.size)}\n{if body.is_empty() { "None.\n" } else { body }}"
 }
 
-fn with_headings(headings: List<Text>, rows: [List<Text>], alignments: [unicode.Align]) -> Text {
-  if rows.is_empty() { "" } else { unicode.format_table([headings] + rows, alignments) }
+fn with_headings(
+  headings: List<Text>,
+  take rows: List<List<Text>>,
+  alignments: [unicode.Align],
+) -> Text {
+  if rows.is_empty() { return "" }
+  rows.insert(0, headings)
+  unicode.format_table(rows, alignments)
 }
 
 // Points out each rack that isn't filled from the bottom, heaviest first, as it may be less stable.
