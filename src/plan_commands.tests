@@ -3,6 +3,18 @@ import server/scenarios { run_command, write_file }
 import ./commands { impossible, not_found, refusal, with_tool }
 import ./samples { lone_db_room, office }
 
+const readme: [u8] = embed "../README.md"
+const small_room: [u8] = embed "../examples/small.room"
+
+test "README.md shows the small room and its whole report" with scenarios {
+  with_tool(() => {
+    write_file("small.room", small_room)
+    run = run_command("small.room")
+    expect run.exit_code == 0 and readme.contains("```\n{run.stdout}```")
+    expect readme.contains(small_room)
+  })
+}
+
 test "the same room gives the same plan, from a file or from standard input" with scenarios {
   with_tool(() => {
     run = run_command("office.room")
