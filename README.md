@@ -253,8 +253,9 @@ isn't reused.
 
 The search for a layout isn't proved. Instead, **every plan is checked before it's printed,** by
 separate code (src/safety.stet), and the program stops if the check fails. What is proved is that a
-plan which passes keeps the rules below. Reading your files and writing the report are mostly only
-tested, and no proof rules out a crash.
+plan which passes keeps the rules below. Apart from the rules on trays and records, the proofs start
+after the files have been read, and they stop before a plan becomes text. They don't rule out a
+crash.
 
 ### Proved of every plan that passes
 
